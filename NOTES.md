@@ -1,0 +1,20 @@
+# Notes
+
+## Open questions about the spec
+- **Which goes first when two labels have different kinds of part in the same place?** The spec only
+  covers a label that extends another. Here a missing part goes first, so the order is
+  `QA76 v.2`, `QA76 2004`, `QA76 .B35`.
+- **How many digits has a year?** Here it has four. Otherwise a stray space, as in `QA76 .B3 5`,
+  would be read as the year 5, which is a guess.
+- **Should real labels with other parts be read,** such as `2004b`, `c.2` or `pt.1`? The spec gives
+  them no order, so they are unreadable.
+- **Is a blank line a book whose label didn't scan?** Here it isn't a book, and takes no position.
+
+## Rules that must always hold
+1. If I follow the moves in order, the books with readable labels end up sorted, and none is lost.
+2. Nobody could sort the shelf in fewer moves. So I never swap copies with identical labels.
+3. Labels compare as the spec says: letters alphabetically, the class number, year and volume as
+   numbers, cutters as decimal fractions, and a label before any that extends it.
+4. A label that can't be read is reported, and never guessed at.
+5. No move takes a book with an unreadable label, or uses it as a landmark.
+6. Each move tells me exactly which book to take and where to put it, even among identical copies.

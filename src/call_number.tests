@@ -1,0 +1,66 @@
+fn tidied(label: Str) -> Text { "{parse(label)}" }
+
+test "every part of a label is read" {
+  expect parse("QA76.5 .B35 2004 v.2") == CallNumber {
+    class_letters: "QA",
+    class_whole: 76,
+    class_fraction: "5",
+    cutters: [Cutter { letter: 'B', fraction: "35" }],
+    year: 2004,
+    volume: 2,
+  }
+}
+
+test "the parts after the class number are optional" {
+  label = each("Q1", "QA76.05", "QA76 .B35 .C4 .D0", "QA76 2004", "QA76 v.0", "QA76 .V2 v.2")
+  expect tidied(label) == label
+}
+
+test "spacing between parts is forgiven, and so is a cutter without its dot" {
+  label = each("QA76.5.B35C4 2004v.2", "  QA 76.5\t. B35   C4 2004 v. 2 ", "QA76.5B35.C4 2004 v.2")
+
+  expect tidied(label) == "QA76.5 .B35 .C4 2004 v.2"
+}
+
+expect tidied("QA076.50 .B350 v.02") == "QA76.5 .B35 v.2"
+expect tidied("QA70.0 .B035 2000 v.10") == "QA70 .B035 2000 v.10"
+
+test "a label that would need a guess is unreadable" {
+  expect parse(each("", " ", "76.5", "qa76", "?A76", "ÄB76")) fails :no_class_letters
+  expect parse(each("QA", "Q A76", "Qa76", "QA.5", "QA .B35", "QA-76")) fails :no_class_number
+  expect parse(each("QA76.", "QA76 .5", "QA76. 5", "QA76.5.5", "QA76..B3")) fails :bad_cutter
+  expect parse(
+    each("QA76 .B", "QA76 .B 2004", "QA76 .BC3", "QA76 .b3", "QA76 V.2")
+  ) fails :bad_cutter
+  expect parse(each("QA7 6", "QA76 .B3 5", "QA76 204", "QA76 20 04", "QA76 20044")) fails :bad_year
+  expect parse(each("QA76 v.", "QA76 v.II", "QA76 v.-1")) fails :bad_volume
+  expect parse(each("QA76 2004b", "QA76 c.2", "QA76 v2", "QA76 .B3?", "QA76,5")) fails :extra_text
+}
+
+test "parts that are repeated or out of place are unreadable" {
+  label = each("QA76 2004 .B35", "QA76 v.2 2004", "QA76 2004 2005", "QA76 v.1 v.2", "QA76 v.1 2")
+  expect parse(label) fails :extra_text
+}
+
+test "a whole number has to fit in 64 bits, and a fraction can be any length" {
+  label = "Q9223372036854775807.{"1".repeat(40)} .B{"2".repeat(40)} v.9223372036854775807"
+  expect tidied(label) == label
+  expect parse(each("Q9223372036854775808", "Q1 v.9223372036854775808")) fails :number_too_large
+}
+
+// Returns what a label says, leaving out the spaces, dots and zeros that can be spelled two ways.
+fn significant_bytes(label: Str) -> List<u8> {
+  label.bytes.filter(byte => not byte.is_space() and byte is not '.' | '0')
+}
+
+test "a damaged label is either unreadable, or read with nothing added or dropped" {
+  var damaged = copy "QA76.5 .B35 C4 2004 v.2".bytes
+  at = each(0..damaged.size)
+  for byte in 0..128 {
+    damaged[at] = u8(byte)
+    label = damaged.utf8_lossy()
+    number = parse(label) catch _ { continue }
+    expect significant_bytes("{number}") == significant_bytes(label)
+    expect parse("{number}") == number
+  }
+}

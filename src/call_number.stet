@@ -1,4 +1,4 @@
-// Reads call numbers, the shelving labels on spines, such as "QA76.5 .B35 2004 v.2".
+// Reads and compares call numbers, the shelving labels on spines, such as "QA76.5 .B35 2004 v.2".
 import scan { Scanner }
 
 const capitals = ascii_set_where(c => c is 'A'..='Z')
@@ -6,14 +6,19 @@ const digits = ascii_set_where(c => c is '0'..='9')
 const year_digits = 4
 const absent = -1
 
-// A year or a volume, or else `absent`.
+// A year or a volume, or else `absent`, which goes before any of them.
 type OptionalNumber = Int where it >= absent
 
-// The digits after a decimal point. It has no trailing zeros, so each value has one spelling.
+// The digits after a decimal point. Without trailing zeros, they compare as text just as they do
+// as numbers: "35" goes before "4".
 type Fraction = Text where not it.ends_with("0")
 
 type Cutter { letter: Char, fraction: Fraction }
 
+Cutter is Ordered
+
+// `a < b` means that a stands to the left of b. It compares these fields from first to last, so
+// their order here is the shelving rule.
 pub type CallNumber {
   class_letters: Text,
   class_whole: Int,
@@ -22,6 +27,8 @@ pub type CallNumber {
   year: OptionalNumber,
   volume: OptionalNumber,
 }
+
+CallNumber is Ordered
 
 // Why a label can't be read.
 pub table Unreadable | message: Str {

@@ -64,3 +64,89 @@ test "a damaged label is either unreadable, or read with nothing added or droppe
     expect parse("{number}") == number
   }
 }
+
+const shelving_order: List<Text> = [
+  "P999", "Q9", "Q76", "QA9", "QA76", "QA76 v.0", "QA76 v.2", "QA76 v.10", "QA76 0000", "QA76 1999",
+  "QA76 1999 v.9", "QA76 2004", "QA76 .A9", "QA76 .B0", "QA76 .B05", "QA76 .B3", "QA76 .B35",
+  "QA76 .B35 v.3", "QA76 .B35 2004", "QA76 .B35 2004 v.2", "QA76 .B35 .A1", "QA76 .B351",
+  "QA76 .B4", "QA76.05", "QA76.45", "QA76.5", "QA76.5 .A1", "QA100", "QAA1", "QB1",
+]
+
+test "labels compare in shelving order" {
+  for i, left in shelving_order {
+    for j, right in shelving_order {
+      expect (parse(left) < parse(right)) == (i < j)
+      expect (parse(left) == parse(right)) == (i == j)
+    }
+  }
+}
+
+expect parse("QA076.50 .B350 v.02") == parse("QA76.5.B35 v.2")
+
+// A label as plain numbers, for a model of the spec. Few values are used, so that labels often
+// agree in their first parts.
+table Letters | text: Str | place: Int {
+  q           | "Q"       | 1
+  qa          | "QA"      | 2
+  r           | "R"       | 3
+}
+
+table Decimals | text: Str | thousandths: Int {
+  zero         | "0"       | 0
+  small        | "05"      | 50
+  longer       | "35"      | 350
+  padded       | "350"     | 350
+  larger       | "4"       | 400
+}
+
+table Whole | value: Int {
+  zero      | 0
+  nine      | 9
+  ten       | 10
+}
+
+data Sample {
+  letters: Letters,
+  whole: Whole,
+  decimals: Decimals?,
+  cutters: List<(Bool, Decimals)>,
+  year: Whole?,
+  volume: Whole?,
+}
+
+// Each part as it's written, and as its kind and value. The kinds are in the order of NOTES.md.
+fn Sample.parts(self) -> List<(Text, [Int; 3])> {
+  point = if @decimals is some(decimals) { ".{decimals.text}" } else { "" }
+  class = [@letters.place, @whole.value, @decimals?.thousandths else 0]
+  var parts: List<(Text, [Int; 3])> = [("{@letters.text}{@whole.value}{point}", class)]
+  for (is_b, decimals) in @cutters {
+    (letter, place) = if is_b { ("B", 2) } else { ("A", 1) }
+    parts.push((".{letter}{decimals.text}", [3, place, decimals.thousandths]))
+  }
+
+  if @year is some(year) { parts.push(("{1990 + year.value}", [2, year.value, 0])) }
+  if @volume is some(volume) { parts.push(("v.{volume.value}", [1, volume.value, 0])) }
+  parts
+}
+
+fn expect_order_of_model(a: [(Text, [Int; 3])], b: [(Text, [Int; 3])]) {
+  left = parse(a.map(part => part.0).join(" "))
+  right = parse(b.map(part => part.0).join(" "))
+  expect (left < right) == (a.map(part => part.1) < b.map(part => part.1))
+  expect (left == right) == (a.map(part => part.1) == b.map(part => part.1))
+}
+
+test "labels compare as their parts' values do" (a: Sample, b: Sample) {
+  same_class = Sample { ..b, letters: a.letters, whole: a.whole, decimals: a.decimals }
+  same_cutters = Sample { ..same_class, cutters: a.cutters }
+  for other in [b, same_class, same_cutters, Sample { ..a, volume: b.volume }] {
+    expect_order_of_model(a.parts(), other.parts())
+  }
+}
+
+test "a label goes before any that extends it" (sample: Sample) {
+  parts = sample.parts().map(part => part.0)
+  for count in 1..parts.size {
+    expect parse(parts[..count].join(" ")) < parse(parts.join(" "))
+  }
+}

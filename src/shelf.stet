@@ -2,6 +2,8 @@
 //
 // A shelf is given as its labels from left to right, with none for a label that can't be read. A
 // book is known by its index in that list, and a position is an index in the shelf as it stands.
+part proofs/shelf
+
 import ./call_number { CallNumber }
 import ./rising
 
@@ -12,6 +14,17 @@ pub data Move { book: Int, from: Int, to: Int, after: Int? }
 // Returns the moves in the order to make them. Books with unreadable labels are never moved, but
 // they're still on the shelf, so positions count them.
 pub fn plan(labels: [CallNumber?]) -> List<Move> {
+  // The moves sort the shelf.
+  claim is_sorted(labels, after_moves(labels.size, result))
+
+  // Each move can be made when its turn comes, and names the right books.
+  claim every turn, move in result { is_accurate(move, after_moves(labels.size, result[..turn])) }
+
+  // A book with an unreadable label is never moved, and is never a landmark.
+  claim every move in result {
+    is_readable(labels, move.book) and (move.after is not some(book) or is_readable(labels, book))
+  }
+
   order = shelving_order(labels)
 
   // Books that are never moved keep their order, so the most that can stay is the longest
@@ -19,30 +32,120 @@ pub fn plan(labels: [CallNumber?]) -> List<Move> {
   moves_around(labels.size, order, rising.longest(order))
 }
 
+// The books from left to right, once the moves are made. An impossible move does nothing.
+pub spec fn after_moves(size: Int, moves: [Move]) -> [Int] {
+  // No book is lost or doubled.
+  claim is_permutation(result, range_list(0, size))
+  claim result.all_distinct(book => book)
+  claim every book in 0..size { result.has(book) }
+
+  last = moves.last() else return range_list(0, size)
+  books = after_moves(size, moves[..moves.size - 1])
+  if not (0 <= last.from < books.size and 0 <= last.to < books.size) { return books }
+  others = books.without(last.from)
+  others[..last.to] + [books[last.from]] + others[last.to..]
+}
+
+// No readable label is to the left of one that goes before it.
+pub spec fn is_sorted(labels: [CallNumber?], books: [Int]) -> Bool {
+  every right in 0..books.size {
+    every left in 0..right { may_precede(labels, books[left], books[right]) }
+  }
+}
+
+pub spec fn may_precede(labels: [CallNumber?], left: Int, right: Int) -> Bool {
+  if is_readable(labels, left)
+      and is_readable(labels, right)
+      and labels[left] is some(a)
+      and labels[right] is some(b) {
+    a <= b
+  } else {
+    true
+  }
+}
+
+pub spec fn is_readable(labels: [CallNumber?], book: Int) -> Bool {
+  0 <= book < labels.size and labels[book] is not none
+}
+
+pub spec fn is_accurate(move: Move, books: [Int]) -> Bool {
+  0 <= move.from < books.size
+    and 0 <= move.to < books.size
+    and move.book == books[move.from]
+    and move.after == books.without(move.from).get(move.to - 1)
+}
+
 // Returns the books with readable labels, sorted. Copies keep the order that they have, so that
 // none is moved just to pass another.
 fn shelving_order(labels: [CallNumber?]) -> List<Int> {
+  claim is_shelving_order(labels, result)
+
   var readable = List<(CallNumber, Int)>()
   for book, label in labels {
+    invariant every entry in readable { 0 <= entry.1 < book and labels[entry.1] == entry.0 }
+    invariant every b in 0..book {
+      if labels[b] is some(n) { readable.has((n, b)) }
+    }
+
+    invariant every j in 0..readable.size {
+      every i in 0..j { readable[i].1 != readable[j].1 }
+    }
+
     if label is some(number) { readable.push((number, book)) }
   }
 
   readable.sort()
+  prove every j in 0..readable.size {
+    every i in 0..j { readable[i].1 != readable[j].1 }
+  }
+
+  prove every j in 0..readable.size {
+    every i in 0..j { readable[i] <= readable[j] }
+  }
+
+  prove every j in 0..readable.size {
+    every i in 0..j {
+      readable[i].0 < readable[j].0
+        or (readable[i].0 == readable[j].0 and readable[i].1 < readable[j].1)
+    }
+  }
+
+  prove every entry in readable { 0 <= entry.1 < labels.size and labels[entry.1] == entry.0 }
   readable.map(((_, book)) => book)
 }
 
 // Puts each book in `order` that doesn't stay next to the one before it, which by then is in place.
 fn moves_around(size: Size, order: [Int], stays: [Bool]) -> List<Move> {
+  proved require rising.rises(order, stays)
+  proved require every book in order { 0 <= book < size }
+  proved require order.all_distinct(book => book)
+
+  claim is_settled(order, stays, order.size, after_moves(size, result))
+  claim every turn, move in result { is_accurate(move, after_moves(size, result[..turn])) }
+  claim every move in result {
+    order.has(move.book) and (move.after is not some(book) or order.has(book))
+  }
+
   var books = List.filled_by(size, book => book)
   var moves = List<Move>()
+  prove every book in 0..size { place(books, book) == book }
   for rank, book in order {
+    invariant books == after_moves(size, moves)
+    invariant is_settled(order, stays, rank, books)
+    invariant every turn, move in moves { is_accurate(move, after_moves(size, moves[..turn])) }
+    invariant every move in moves {
+      order.has(move.book) and (move.after is not some(b) or order.has(b))
+    }
+
     if stays[rank] { continue }
 
+    spec before = books
     from = position_of(books, book)
     books.remove(from)
     after = order.get(rank - 1)
     to = if after is some(neighbor) { position_of(books, neighbor) + 1 } else { 0 }
     books.insert(to, book)
+    proof move_settles(order, stays, rank, before, from, to, books)
     moves.push(Move { book, from, to, after })
   }
 

@@ -1,0 +1,89 @@
+// Why the moves of `plan` sort the shelf.
+part of shelf
+
+// `order` has just the readable books, by label, and copies from left to right.
+spec fn is_shelving_order(labels: [CallNumber?], order: [Int]) -> Bool {
+  (every book in order { is_readable(labels, book) })
+    and (every book in 0..labels.size {
+      if is_readable(labels, book) { order.has(book) }
+    })
+    and every j in 0..order.size {
+      every i in 0..j {
+        labels[order[i]] is some(a)
+          and labels[order[j]] is some(b)
+          and (a < b or (a == b and order[i] < order[j]))
+      }
+    }
+}
+
+// The books that stay, and the first `done` books of `order`, stand as they do in `order`.
+spec fn is_settled(order: [Int], stays: [Bool], done: Int, books: [Int]) -> Bool {
+  stays.size == order.size and every j in 0..order.size {
+    every i in 0..j {
+      if (i < done or stays[i]) and (j < done or stays[j]) {
+        place(books, order[i]) < place(books, order[j])
+      }
+    }
+  }
+}
+
+spec fn place(books: [Int], book: Int) -> Int { books.find(book) else -1 }
+
+// Putting the next book just after the one before it settles that book, and unsettles no other.
+proof fn move_settles(
+  order: [Int],
+  stays: [Bool],
+  rank: Int,
+  before: [Int],
+  from: Int,
+  to: Int,
+  books: [Int],
+) {
+  require is_settled(order, stays, rank, before), 0 <= rank < order.size, not stays[rank]
+  require order.all_distinct(book => book), before.all_distinct(book => book)
+  require every book in order { before.has(book) }
+  require 0 <= from < before.size, before[from] == order[rank], 0 <= to < before.size
+  require to == if rank == 0 { 0 } else { place(before.without(from), order[rank - 1]) + 1 }
+  require books == before.without(from)[..to] + [before[from]] + before.without(from)[to..]
+  claim is_settled(order, stays, rank + 1, books)
+
+  others = before.without(from)
+  prove every book in order {
+    if book != order[rank] {
+      others.has(book)
+        and place(others, book)
+          == place(before, book) - (if place(before, book) > from { 1 } else { 0 })
+    }
+  } by {
+    place_after_removing(before, from, book)
+  }
+
+  prove not others.has(order[rank])
+  prove every book in order {
+    if book != order[rank] {
+      place(books, book) == place(others, book) + (if place(others, book) >= to { 1 } else { 0 })
+    }
+  } by {
+    place_after_inserting(others, to, order[rank], book)
+  }
+
+  place_after_inserting(others, to, order[rank], order[rank])
+  prove place(books, order[rank]) == to
+}
+
+proof fn place_after_removing(books: [Int], from: Int, book: Int) {
+  require 0 <= from < books.size, books.has(book), book != books[from]
+  claim books.without(from).has(book)
+  claim place(books.without(from), book)
+    == place(books, book) - (if place(books, book) > from { 1 } else { 0 })
+}
+
+proof fn place_after_inserting(books: [Int], to: Int, added: Int, book: Int) {
+  require 0 <= to <= books.size, not books.has(added), book == added or books.has(book)
+  claim place(books[..to] + [added] + books[to..], book)
+    == if book == added {
+      to
+    } else {
+      place(books, book) + (if place(books, book) >= to { 1 } else { 0 })
+    }
+}

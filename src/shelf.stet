@@ -17,6 +17,11 @@ pub fn plan(labels: [CallNumber?]) -> List<Move> {
   // The moves sort the shelf.
   claim is_sorted(labels, after_moves(labels.size, result))
 
+  // No other moves sort it sooner.
+  claim every rival: List<Move> {
+    if is_sorted(labels, after_moves(labels.size, rival)) { result.size <= rival.size }
+  }
+
   // Each move can be made when its turn comes, and names the right books.
   claim every turn, move in result { is_accurate(move, after_moves(labels.size, result[..turn])) }
 
@@ -29,7 +34,17 @@ pub fn plan(labels: [CallNumber?]) -> List<Move> {
 
   // Books that are never moved keep their order, so the most that can stay is the longest
   // subsequence that's in order already.
-  moves_around(labels.size, order, rising.longest(order))
+  stays = rising.longest(order)
+  prove every rival: List<Move> {
+    if is_sorted(labels, after_moves(labels.size, rival)) {
+      order.size - stays.count_of(true) <= rival.size
+    }
+  } by {
+    untouched_books_rise(labels, order, rival)
+    prove untouched(labels.size, order, rival).count_of(true) <= stays.count_of(true)
+  }
+
+  moves_around(labels.size, order, stays)
 }
 
 // The books from left to right, once the moves are made. An impossible move does nothing.
@@ -120,6 +135,7 @@ fn moves_around(size: Size, order: [Int], stays: [Bool]) -> List<Move> {
   proved require every book in order { 0 <= book < size }
   proved require order.all_distinct(book => book)
 
+  claim result.size == order.size - stays.count_of(true)
   claim is_settled(order, stays, order.size, after_moves(size, result))
   claim every turn, move in result { is_accurate(move, after_moves(size, result[..turn])) }
   claim every move in result {
@@ -130,6 +146,7 @@ fn moves_around(size: Size, order: [Int], stays: [Bool]) -> List<Move> {
   var moves = List<Move>()
   prove every book in 0..size { place(books, book) == book }
   for rank, book in order {
+    invariant moves.size == rank - stays[..rank].count_of(true)
     invariant books == after_moves(size, moves)
     invariant is_settled(order, stays, rank, books)
     invariant every turn, move in moves { is_accurate(move, after_moves(size, moves[..turn])) }

@@ -1,4 +1,4 @@
-// Why the moves of `plan` sort the shelf.
+// Why the moves of `plan` sort the shelf, and why no fewer could.
 part of shelf
 
 // `order` has just the readable books, by label, and copies from left to right.
@@ -86,4 +86,70 @@ proof fn place_after_inserting(books: [Int], to: Int, added: Int, book: Int) {
     } else {
       place(books, book) + (if place(books, book) >= to { 1 } else { 0 })
     }
+}
+
+// The books that `moves` take out, in turn.
+spec fn taken(size: Int, moves: [Move]) -> [Int] {
+  claim result.size <= moves.size
+
+  last = moves.last() else return []
+  earlier = moves[..moves.size - 1]
+  book = after_moves(size, earlier).get(last.from) else return taken(size, earlier)
+  taken(size, earlier) + [book]
+}
+
+// Marks the books of `order` that `moves` never take out.
+spec fn untouched(size: Int, order: [Int], moves: [Move]) -> [Bool] {
+  order.map(book => not taken(size, moves).has(book))
+}
+
+// Two books can only pass each other if one of them is taken out.
+proof fn untouched_books_keep_order(size: Int, moves: [Move], left: Int, right: Int) {
+  require 0 <= left < right < size
+  require not taken(size, moves).has(left), not taken(size, moves).has(right)
+  claim place(after_moves(size, moves), left) < place(after_moves(size, moves), right)
+
+  if moves.last() is some(last) {
+    earlier = moves[..moves.size - 1]
+    books = after_moves(size, earlier)
+    untouched_books_keep_order(size, earlier, left, right)
+    if 0 <= last.from < books.size and 0 <= last.to < books.size {
+      place_after_removing(books, last.from, left)
+      place_after_removing(books, last.from, right)
+      place_after_inserting(books.without(last.from), last.to, books[last.from], left)
+      place_after_inserting(books.without(last.from), last.to, books[last.from], right)
+    }
+  } else {
+    prove every book in 0..size { place(range_list(0, size), book) == book }
+  }
+}
+
+// Whatever moves sort the shelf, the books that they don't touch were in order from the start, and
+// each of the others took a move.
+proof fn untouched_books_rise(labels: [CallNumber?], order: [Int], moves: [Move]) {
+  require is_shelving_order(labels, order), is_sorted(labels, after_moves(labels.size, moves))
+  claim rising.rises(order, untouched(labels.size, order, moves))
+  claim order.size - untouched(labels.size, order, moves).count_of(true) <= moves.size
+
+  moved = taken(labels.size, moves)
+  books = after_moves(labels.size, moves)
+  prove every j in 0..order.size {
+    every i in 0..j {
+      if not moved.has(order[i]) and not moved.has(order[j]) { order[i] < order[j] }
+    }
+  } by {
+    prove order[i] != order[j]
+    if order[j] < order[i] {
+      untouched_books_keep_order(labels.size, moves, order[j], order[i])
+      sorted_by_place(labels, books, order[j], order[i])
+    }
+  }
+
+  prove order.all_distinct(book => book)
+  pigeonhole(order.filter(book => moved.has(book)), book => book, moved)
+}
+
+proof fn sorted_by_place(labels: [CallNumber?], books: [Int], left: Int, right: Int) {
+  require is_sorted(labels, books), books.has(left), books.has(right)
+  claim if place(books, left) < place(books, right) { may_precede(labels, left, right) }
 }

@@ -1,0 +1,74 @@
+#!/usr/bin/env python3
+# Runs the built program on a large shuffled shelf, and follows the moves that it prints. The
+# labels are written from known values, so their order doesn't depend on the program's parser.
+import bisect
+import os
+import random
+import re
+import subprocess
+from fractions import Fraction
+
+BOOK_COUNT = 50_000
+MOVE = re.compile(r"\d+\. Move (.+) from position (\d+) to (\d+), (?:just after (.+)|at the left end)\.")
+
+rng = random.Random(1)
+
+
+def decimals():
+    digits = "".join(rng.choices("0359", k=rng.randint(1, 3)))
+    return digits, Fraction("0." + digits)
+
+
+def new_book():
+    """Returns a label and the value that it sorts by, which is None if it's unreadable."""
+    if rng.random() < 0.01:
+        return "QA7? .B3", None
+    letters, number = rng.choice(["P", "Q", "QA", "Z"]), rng.choice([9, 76, 100])
+    label, cutters, year, volume = f"{letters}{number}", [], [], []
+    if rng.random() < 0.5:
+        digits, value = decimals()
+        label += "." + digits
+        number += value
+    for letter in rng.choices("AB", k=rng.randint(0, 2)):
+        digits, value = decimals()
+        label += f" .{letter}{digits}"
+        cutters.append((letter, value))
+    if rng.random() < 0.5:
+        year = [rng.choice([1999, 2004])]
+        label += f" {year[0]}"
+    if rng.random() < 0.5:
+        volume = [rng.choice([2, 10])]
+        label += f" v.{volume[0]}"
+    return label, (letters, number, cutters, year, volume)
+
+
+def most_that_can_stay(values):
+    ends = []
+    for value in values:
+        at = bisect.bisect_right(ends, value)
+        ends[at : at + 1] = [value]
+    return len(ends)
+
+
+shelf = [new_book() for _ in range(BOOK_COUNT)]
+values = [value for _, value in shelf if value is not None]
+unreadable = [at + 1 for at, (_, value) in enumerate(shelf) if value is None]
+scan = "".join(label + "\n" for label, _ in shelf)
+run = subprocess.run([os.environ["PROGRAM"]], input=scan, capture_output=True, text=True)
+assert (run.returncode, run.stderr) == (1, ""), (run.returncode, run.stderr)
+
+*lines, summary = run.stdout.splitlines()
+for position, line in zip(unreadable, lines):
+    assert line.startswith(f"Can't read \"QA7? .B3\" at position {position} "), line
+
+moves = lines[len(unreadable) :]
+for line in moves:
+    label, source, target, neighbor = MOVE.fullmatch(line).groups()
+    book, at = shelf.pop(int(source) - 1), int(target) - 1
+    assert book[0] == label and book[1] is not None, line
+    assert neighbor == (shelf[at - 1][0] if at > 0 else None), line
+    shelf.insert(at, book)
+
+assert [value for _, value in shelf if value is not None] == sorted(values)
+assert len(moves) == len(values) - most_that_can_stay(values)
+assert summary == f"{BOOK_COUNT:,} books, {len(unreadable)} unreadable, {len(moves):,} moves.", summary

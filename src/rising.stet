@@ -24,10 +24,9 @@ pub fn longest(values: [Int]) -> List<Bool> {
 
   // Follow one of the longest subsequences back from its end.
   for at in reverse 0..values.size {
-    invariant chosen.size == values.size and -1 <= wanted
-    invariant every i in 0..at { not chosen[i] }
-    invariant chosen.count_of(true) + wanted + 1 == length
+    // What's chosen so far rises, and can still be made as long as the longest.
     invariant rises(values, chosen)
+    invariant chosen.count_of(true) + wanted + 1 == length
     invariant every i in 0..values.size {
       if chosen[i] { ceiling is some(c) and c <= values[i] }
     }
@@ -75,8 +74,8 @@ fn depths_of(values: [Int]) -> List<Int> {
   claim every at in 0..values.size { is_reached(values, result, at) }
 
   var depths = List<Int>()
-  var lowest = List<Int>()  // The lowest value so far at each depth.
-  spec var holder: [Int] = []
+  var lowest = List<Int>()     // The lowest value so far at each depth.
+  spec var holder: [Int] = []  // Where each of those is in `values`.
   for at, value in values {
     invariant depths.size == at and holder.size == lowest.size
     invariant every j in 0..lowest.size {
@@ -90,9 +89,6 @@ fn depths_of(values: [Int]) -> List<Int> {
     invariant every i in 0..at {
       0 <= depths[i] < lowest.size and lowest[depths[i]] <= values[i]
     }
-
-    invariant deepens(values[..at], depths)
-    invariant every i in 0..at { is_reached(values, depths, i) }
 
     depth = lowest.partition_point(low => low < value)
     spec holder = if depth == lowest.size { holder + [at] } else { holder.with_item_at(depth, at) }

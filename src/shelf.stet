@@ -41,7 +41,6 @@ pub fn plan(labels: [CallNumber?]) -> List<Move> {
     }
   } by {
     untouched_books_rise(labels, order, rival)
-    prove untouched(labels.size, order, rival).count_of(true) <= stays.count_of(true)
   }
 
   moves_around(labels.size, order, stays)
@@ -149,10 +148,6 @@ fn moves_around(size: Size, order: [Int], stays: [Bool]) -> List<Move> {
     invariant moves.size == rank - stays[..rank].count_of(true)
     invariant books == after_moves(size, moves)
     invariant is_settled(order, stays, rank, books)
-    invariant every turn, move in moves { is_accurate(move, after_moves(size, moves[..turn])) }
-    invariant every move in moves {
-      order.has(move.book) and (move.after is not some(b) or order.has(b))
-    }
 
     if stays[rank] { continue }
 

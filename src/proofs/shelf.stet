@@ -54,21 +54,13 @@ proof fn move_settles(
         and place(others, book)
           == place(before, book) - (if place(before, book) > from { 1 } else { 0 })
     }
-  } by {
-    place_after_removing(before, from, book)
   }
 
-  prove not others.has(order[rank])
   prove every book in order {
     if book != order[rank] {
       place(books, book) == place(others, book) + (if place(others, book) >= to { 1 } else { 0 })
     }
-  } by {
-    place_after_inserting(others, to, order[rank], book)
   }
-
-  place_after_inserting(others, to, order[rank], order[rank])
-  prove place(books, order[rank]) == to
 }
 
 proof fn place_after_removing(books: [Int], from: Int, book: Int) {
@@ -114,13 +106,14 @@ proof fn untouched_books_keep_order(size: Int, moves: [Move], left: Int, right: 
     books = after_moves(size, earlier)
     untouched_books_keep_order(size, earlier, left, right)
     if 0 <= last.from < books.size and 0 <= last.to < books.size {
+      // Taking out a third book and putting it back shifts these two, but not past each other.
       place_after_removing(books, last.from, left)
       place_after_removing(books, last.from, right)
       place_after_inserting(books.without(last.from), last.to, books[last.from], left)
+
+      // The same goes for the other one.
       place_after_inserting(books.without(last.from), last.to, books[last.from], right)
     }
-  } else {
-    prove every book in 0..size { place(range_list(0, size), book) == book }
   }
 }
 

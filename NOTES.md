@@ -18,3 +18,10 @@
 4. A label that can't be read is reported, and never guessed at.
 5. No move takes a book with an unreadable label, or uses it as a landmark.
 6. Each move tells me exactly which book to take and where to put it, even among identical copies.
+
+## Other rules
+- Numbers that are equal tie, however they're written: `QA076.50 .B350` is a copy of `QA76.5 .B35`.
+- A class number's whole part, or a volume, above 9,223,372,036,854,775,807 makes a label unreadable.
+- Moves come in the order of their labels, so the book to land after is always in place already.
+- A label is printed as it was scanned, but with single spaces, and with U+FFFD in place of control
+  characters and invalid bytes.

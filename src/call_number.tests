@@ -25,16 +25,21 @@ test "spacing between parts is forgiven, and so is a cutter without its dot" {
 expect tidied("QA076.50 .B350 v.02") == "QA76.5 .B35 v.2"
 expect tidied("QA70.0 .B035 2000 v.10") == "QA70 .B035 2000 v.10"
 
+fn expect_unreadable(expected: Unreadable, labels: [Str]) {
+  for label in labels {
+    outcome = tidied(label) catch reason { reason.name }
+    expect (label, outcome[..]) == (label, expected.name)
+  }
+}
+
 test "a label that would need a guess is unreadable" {
-  expect parse(each("", " ", "76.5", "qa76", "?A76", "ÄB76")) fails :no_class_letters
-  expect parse(each("QA", "Q A76", "Qa76", "QA.5", "QA .B35", "QA-76")) fails :no_class_number
-  expect parse(each("QA76.", "QA76 .5", "QA76. 5", "QA76.5.5", "QA76..B3")) fails :bad_cutter
-  expect parse(
-    each("QA76 .B", "QA76 .B 2004", "QA76 .BC3", "QA76 .b3", "QA76 V.2")
-  ) fails :bad_cutter
-  expect parse(each("QA7 6", "QA76 .B3 5", "QA76 204", "QA76 20 04", "QA76 20044")) fails :bad_year
-  expect parse(each("QA76 v.", "QA76 v.II", "QA76 v.-1")) fails :bad_volume
-  expect parse(each("QA76 2004b", "QA76 c.2", "QA76 v2", "QA76 .B3?", "QA76,5")) fails :extra_text
+  expect_unreadable(:no_class_letters, ["", " ", "76.5", "qa76", "?A76", "ÄB76"])
+  expect_unreadable(:no_class_number, ["QA", "Q A76", "Qa76", "QA.5", "QA .B35", "QA-76"])
+  expect_unreadable(:bad_cutter, ["QA76.", "QA76 .5", "QA76. 5", "QA76.5.5", "QA76..B3"])
+  expect_unreadable(:bad_cutter, ["QA76 .B", "QA76 .B 2004", "QA76 .BC3", "QA76 .b3", "QA76 V.2"])
+  expect_unreadable(:bad_year, ["QA7 6", "QA76 .B3 5", "QA76 204", "QA76 20 04", "QA76 20044"])
+  expect_unreadable(:bad_volume, ["QA76 v.", "QA76 v.II", "QA76 v.-1"])
+  expect_unreadable(:extra_text, ["QA76 2004b", "QA76 c.2", "QA76 v2", "QA76 .B3?", "QA76,5"])
 }
 
 test "parts that are repeated or out of place are unreadable" {

@@ -128,7 +128,8 @@ fn shelving_order(labels: [CallNumber?]) -> List<Int> {
   readable.map(((_, book)) => book)
 }
 
-// Puts each book in `order` that doesn't stay next to the one before it, which by then is in place.
+// Moves every book that doesn't stay. Each goes just after the book before it in `order`, which by
+// then is in place.
 fn moves_around(size: Size, order: [Int], stays: [Bool]) -> List<Move> {
   proved require rising.rises(order, stays)
   proved require every book in order { 0 <= book < size }

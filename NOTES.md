@@ -9,6 +9,8 @@
 - **Should real labels with other parts be read,** such as `2004b`, `c.2` or `pt.1`? The spec gives
   them no order, so they are unreadable.
 - **Is a blank line a book whose label didn't scan?** Here it isn't a book, and takes no position.
+- **Does a carriage return alone end a line?** Here only LF or CR LF does. Labels that only carriage
+  returns divide are reported as one unreadable label.
 
 ## Rules that must always hold
 1. If I follow the moves in order, the books with readable labels end up sorted, and none is lost.

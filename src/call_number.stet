@@ -1,6 +1,9 @@
 // Reads and compares call numbers, the shelving labels on spines, such as "QA76.5 .B35 2004 v.2".
 import scan { Scanner }
 
+// The only spacing that's forgiven. A carriage return may be all that divides two books' labels.
+pub const blanks = ascii_set(" \t")
+
 const capitals = ascii_set_where(c => c is 'A'..='Z')
 const digits = ascii_set_where(c => c is '0'..='9')
 const year_digits = 4
@@ -45,7 +48,7 @@ pub table Unreadable | message: Str {
 // a space could be the start of another part.
 pub fn parse(label: Str) -> CallNumber fails Unreadable {
   var scanner = scan.new(label)
-  class_letters: Text = scanner.eat_word(capitals)
+  class_letters: Text = read_run(edit scanner, capitals)
   if class_letters.is_empty() { fail Unreadable.no_class_letters }
   class_whole = read_whole_number(edit scanner) else fail Unreadable.no_class_number
 
@@ -56,11 +59,13 @@ pub fn parse(label: Str) -> CallNumber fails Unreadable {
   }
 
   var cutters = List<Cutter>()
-  while scanner.skip_to_token() is some('.' | 'A'..='Z') { cutters.push(read_cutter(edit scanner)) }
+  while skip_blanks(edit scanner) is some('.' | 'A'..='Z') {
+    cutters.push(read_cutter(edit scanner))
+  }
 
   year = read_year(edit scanner)
   volume = read_volume(edit scanner)
-  if scanner.skip_to_token() is not none { fail Unreadable.extra_text }
+  if skip_blanks(edit scanner) is not none { fail Unreadable.extra_text }
 
   CallNumber { class_letters, class_whole, class_fraction, cutters, year, volume }
 }
@@ -68,28 +73,41 @@ pub fn parse(label: Str) -> CallNumber fails Unreadable {
 // The dot is optional, since spines usually have one only before their first cutter.
 fn read_cutter(edit scanner: Scanner) -> Cutter {
   _ = scanner.eat(".")
-  [letter] = scanner.eat_word(capitals).bytes else fail Unreadable.bad_cutter
+  [letter] = read_run(edit scanner, capitals).bytes else fail Unreadable.bad_cutter
   written = scanner.eat_while(digits)
   if written.is_empty() { fail Unreadable.bad_cutter }
   Cutter { letter: Char(letter), fraction: fraction_of(written) }
 }
 
 fn read_year(edit scanner: Scanner) -> OptionalNumber {
-  written = scanner.eat_word(digits)
+  written = read_run(edit scanner, digits)
   if written.is_empty() { return absent }
   if written.size != year_digits { fail Unreadable.bad_year }
   whole_number_of(written)
 }
 
 fn read_volume(edit scanner: Scanner) -> OptionalNumber {
-  if not scanner.eat_token("v.") { return absent }
+  scanner.skip_while(blanks)
+  if not scanner.eat("v.") { return absent }
   read_whole_number(edit scanner) else fail Unreadable.bad_volume
 }
 
 // Returns none if no digit comes next.
 fn read_whole_number(edit scanner: Scanner) -> Int? {
-  written = scanner.eat_word(digits)
+  written = read_run(edit scanner, digits)
   if written.is_empty() { none } else { whole_number_of(written) }
+}
+
+// Returns the next byte without reading it. The Scanner's own `skip_to_token` and `eat_word` would
+// skip line breaks too.
+fn skip_blanks(edit scanner: Scanner) -> u8? {
+  scanner.skip_while(blanks)
+  scanner.peek_byte()
+}
+
+fn read_run(edit scanner: Scanner, set: AsciiSet) -> Str {
+  scanner.skip_while(blanks)
+  scanner.eat_while(set)
 }
 
 fn whole_number_of(written: Str) -> Int {

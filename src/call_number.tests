@@ -22,6 +22,21 @@ test "spacing between parts is forgiven, and so is a cutter without its dot" {
   expect tidied(label) == "QA76.5 .B35 .C4 2004 v.2"
 }
 
+test "only a space or a tab is forgiven, in each place that may have one" {
+  pieces = ["", "QA", "76.5", ".", "B35", "C4", " 2004", "v.", "2", ""]
+  at = each(1..pieces.size)
+  for code in List.filled_by(256, code => code) + [0x2003, 0x200b, 0x2028, 0x3000, 0xfeff] {
+    gap = Char.of(u32(code)) else panic("these are all characters")
+    if gap is 'A'..='Z' | '0'..='9' | '.' { continue }
+    label = "{pieces[..at].join("")}{gap}{pieces[at..].join("")}"
+    outcome = tidied(label) catch _ { "unreadable" }
+    expected = if gap is ' ' | '\t' { "QA76.5 .B35 .C4 2004 v.2" } else { "unreadable" }
+    expect (label, outcome[..]) == (label, expected)
+  }
+}
+
+expect parse("E184 .A1\rE99 .C5\rD21 .B3\r") fails :extra_text
+
 expect tidied("QA076.50 .B350 v.02") == "QA76.5 .B35 v.2"
 expect tidied("QA70.0 .B035 2000 v.10") == "QA70 .B035 2000 v.10"
 

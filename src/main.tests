@@ -65,6 +65,19 @@ test "invalid bytes and control characters are unreadable, and aren't printed" w
   })
 }
 
+test "labels that only carriage returns divide are reported, with those shown" with scenarios {
+  stdout = """
+    Can't read "E184 .A1\u{fffd}E99 .C5\u{fffd}D21 .B3\u{fffd}" at position 1 (line 1): a part is unknown or out of place.
+    1 book, 1 unreadable, 0 moves.
+
+    """
+
+  with_tool(() => {
+    expect run_command("", input: "E184 .A1\rE99 .C5\rD21 .B3\r")
+      == CommandResult { exit_code: 1, stdout }
+  })
+}
+
 test "any bytes get a report, with no panic" (lines: List<List<u8>>) {
   var scan = Scan.new()
   for line in lines { scan.add_line(line) }

@@ -21,8 +21,13 @@ pub fn Scan.add_line(edit self, line: [u8]) {
   if text.is_blank() { return }
 
   reading = Reading.readable(call_number.parse(text)) catch reason { Reading.unreadable(reason) }
-  label = printf.replace_control_chars(text.words().list().join(" "))
-  @books.push(Book { line_number: @line_count, label, reading })
+  @books.push(Book { line_number: @line_count, label: printable(text), reading })
+}
+
+// Only the spacing that `parse` forgives is tidied, so that a label which it refuses looks wrong.
+fn printable(label: Str) -> Text {
+  words = label.split_in(call_number.blanks).filter(word => not word.is_empty())
+  printf.replace_control_chars(words.join(" "))
 }
 
 pub fn Scan.unreadable_count(self) -> Int { @books.count(book => book.reading is :unreadable(_)) }

@@ -75,10 +75,11 @@ For any labels that `shelf.plan` is given, it's proved of the moves that it retu
   lands after.
 - No move takes a book with an unreadable label, or names one as the book to land after.
 
+It's also proved that `shelf.plan` and `call_number.parse` always finish, and never panic.
+
 These are only tested:
 
 - Reading labels, and refusing the ones that would need a guess, with examples and damaged labels.
 - That `<` is the order above, with examples and a model.
 - The command: reading the scan, and wording the moves. A script follows its printed moves on a shelf
   of 50,000 books.
-- That planning always finishes without a panic.

@@ -47,6 +47,9 @@ pub table Unreadable | message: Str {
 // Reads a label. Spacing between its parts is forgiven, but not inside a number or a cutter, where
 // a space could be the start of another part.
 pub fn parse(label: Str) -> CallNumber fails Unreadable {
+  claim never panics
+  claim terminates
+
   var scanner = scan.new(label)
   class_letters: Text = read_run(edit scanner, capitals)
   if class_letters.is_empty() { fail Unreadable.no_class_letters }

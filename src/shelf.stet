@@ -30,6 +30,9 @@ pub fn plan(labels: [CallNumber?]) -> List<Move> {
     is_readable(labels, move.book) and (move.after is not some(book) or is_readable(labels, book))
   }
 
+  claim never panics
+  claim terminates
+
   order = shelving_order(labels)
 
   // Books that are never moved keep their order, so the most that can stay is the longest

@@ -1,5 +1,8 @@
 // Reads and compares call numbers, the shelving labels on spines, such as "QA76.5 .B35 2004 v.2".
+part proofs/parsing
+
 import scan { Scanner }
+import ./spelling { Spelling }
 
 // The only spacing that's forgiven. A carriage return may be all that divides two books' labels.
 pub const blanks = ascii_set(" \t")
@@ -47,68 +50,164 @@ pub table Unreadable | message: Str {
 // Reads a label. Spacing between its parts is forgiven, but not inside a number or a cutter, where
 // a space could be the start of another part.
 pub fn parse(label: Str) -> CallNumber fails Unreadable {
+  // Nothing is guessed: a label that's read is well formed, and means just what's written.
+  claim if succeeds {
+    any parts: Spelling { spelling.spells(parts, label) and means(parts, result) }
+  }
+
   claim never panics
   claim terminates
 
+  spec cut = split(label)
   var scanner = scan.new(label)
   class_letters: Text = read_run(edit scanner, capitals)
   if class_letters.is_empty() { fail Unreadable.no_class_letters }
   class_whole = read_whole_number(edit scanner) else fail Unreadable.no_class_number
+  prove cut.whole == first_number(past(past(label, blanks), capitals))
+  prove not starts_in(scanner.rest, digits)
+  class_fraction = read_decimals(edit scanner)
+  prove not starts_in(scanner.rest, digits)
+  prove cut.cutters == first_cutters(scanner.rest)
+  cutters = read_cutters(edit scanner)
+  prove cut.year == first_year(scanner.rest)
+  year = read_year(edit scanner)
+  prove cut.volume == first_volume(scanner.rest)
+  volume = read_volume(edit scanner)
+  prove cut.last_gap == scanner.rest
+  if next_part(scanner) is not none { fail Unreadable.extra_text }
 
-  var class_fraction: Fraction = ""
-  if label[scanner.offset()..].bytes is ['.', '0'..='9', ..] {
-    _ = scanner.eat(".")
-    class_fraction = fraction_of(scanner.eat_while(digits))
+  number = CallNumber { class_letters, class_whole, class_fraction, cutters, year, volume }
+  prove spelling.is_valid(cut)
+  proof split_loses_nothing(label)
+  prove means(cut, number)
+  prove spelling.spells(cut, label)
+  number
+}
+
+// True if `number` has the value of each part, and nothing else.
+pub spec fn means(parts: Spelling, number: CallNumber) -> Bool {
+  number.class_letters == parts.letters
+    and number.class_whole == spelling.value(parts.whole)
+    and number.class_fraction == parts.decimals.trim_end_chars("0")
+    and means_cutters(parts.cutters, number.cutters)
+    and means_year(parts.year, number.year)
+    and means_volume(parts.volume, number.volume)
+}
+
+spec fn means_year(written: spelling.Number?, year: Int) -> Bool {
+  year == if written is some(number) { spelling.value(number) } else { absent }
+}
+
+spec fn means_volume(written: spelling.Volume?, volume: Int) -> Bool {
+  volume == if written is some(mark) { spelling.value(mark.number) } else { absent }
+}
+
+spec fn means_cutters(written: [spelling.Cutter], cutters: [Cutter]) -> Bool {
+  written.size == cutters.size
+    and every at in 0..cutters.size { means_cutter(written[at], cutters[at]) }
+}
+
+spec fn means_cutter(written: spelling.Cutter, cutter: Cutter) -> Bool {
+  Int(cutter.letter) == written.letter and cutter.fraction == written.digits.trim_end_chars("0")
+}
+
+fn read_decimals(edit scanner: Scanner) -> Fraction {
+  claim result == first_decimals(old scanner.rest).trim_end_chars("0")
+  claim scanner.rest == after_decimals(old scanner.rest)
+
+  if scanner.rest.bytes is not ['.', '0'..='9', ..] { return "" }
+  _ = scanner.eat(".")
+  fraction_of(scanner.eat_while(digits))
+}
+
+fn read_cutters(edit scanner: Scanner) -> List<Cutter> {
+  spec written = first_cutters(old scanner.rest)
+  claim succeeds == every cutter in written { spelling.is_cutter(cutter) }
+  claim if succeeds {
+    means_cutters(written, result) and scanner.rest == after_cutters(old scanner.rest)
   }
 
   var cutters = List<Cutter>()
-  while skip_blanks(edit scanner) is some('.' | 'A'..='Z') {
+  spec var done: [spelling.Cutter] = []
+  while next_part(scanner) is some('.' | 'A'..='Z') {
+    invariant written == done + first_cutters(scanner.rest)
+    invariant after_cutters(scanner.rest) == after_cutters(old scanner.rest)
+    invariant means_cutters(done, cutters)
+    invariant every cutter in done { spelling.is_cutter(cutter) }
+
+    spec done = done + [first_cutter(scanner.rest)]
     cutters.push(read_cutter(edit scanner))
   }
 
-  year = read_year(edit scanner)
-  volume = read_volume(edit scanner)
-  if skip_blanks(edit scanner) is not none { fail Unreadable.extra_text }
-
-  CallNumber { class_letters, class_whole, class_fraction, cutters, year, volume }
+  cutters
 }
 
 // The dot is optional, since spines usually have one only before their first cutter.
 fn read_cutter(edit scanner: Scanner) -> Cutter {
+  spec cutter = first_cutter(old scanner.rest)
+  claim succeeds == spelling.is_cutter(cutter)
+  claim if succeeds {
+    means_cutter(cutter, result) and scanner.rest == after_cutter(old scanner.rest)
+  }
+
+  scanner.skip_while(blanks)
   _ = scanner.eat(".")
+  prove past(scanner.rest, blanks) == from_letter(old scanner.rest)
+  proof one_capital(from_letter(old scanner.rest))
   [letter] = read_run(edit scanner, capitals).bytes else fail Unreadable.bad_cutter
+  prove letter == cutter.letter and scanner.rest == from_letter(old scanner.rest)[1..]
   written = scanner.eat_while(digits)
   if written.is_empty() { fail Unreadable.bad_cutter }
   Cutter { letter: Char(letter), fraction: fraction_of(written) }
 }
 
 fn read_year(edit scanner: Scanner) -> OptionalNumber {
+  proved require not starts_in(scanner.rest, digits)
+  spec year = first_year(old scanner.rest)
+  claim succeeds == spelling.is_year(year)
+  claim if succeeds {
+    means_year(year, result) and scanner.rest == after_year(old scanner.rest)
+  }
+
+  if next_part(scanner) is not some('0'..='9') { return absent }
   written = read_run(edit scanner, digits)
-  if written.is_empty() { return absent }
   if written.size != year_digits { fail Unreadable.bad_year }
   whole_number_of(written)
 }
 
 fn read_volume(edit scanner: Scanner) -> OptionalNumber {
+  spec volume = first_volume(old scanner.rest)
+  claim succeeds == spelling.is_volume(volume)
+  claim if succeeds {
+    means_volume(volume, result) and scanner.rest == after_volume(old scanner.rest)
+  }
+
+  if not scanner.rest.trim_start_chars(blanks).starts_with("v.") { return absent }
   scanner.skip_while(blanks)
-  if not scanner.eat("v.") { return absent }
+  _ = scanner.eat("v.")
   read_whole_number(edit scanner) else fail Unreadable.bad_volume
 }
 
 // Returns none if no digit comes next.
 fn read_whole_number(edit scanner: Scanner) -> Int? {
+  spec number = first_number(old scanner.rest)
+  claim (succeeds and result is not none) == spelling.is_number(number)
+  claim if succeeds and result is some(value) {
+    value == spelling.value(number) and scanner.rest == after_number(old scanner.rest)
+  }
+
   written = read_run(edit scanner, digits)
   if written.is_empty() { none } else { whole_number_of(written) }
 }
 
-// Returns the next byte without reading it. The Scanner's own `skip_to_token` and `eat_word` would
+// Returns the first byte of the next part. The Scanner's own `skip_to_token` and `eat_word` would
 // skip line breaks too.
-fn skip_blanks(edit scanner: Scanner) -> u8? {
-  scanner.skip_while(blanks)
-  scanner.peek_byte()
-}
+fn next_part(scanner: Scanner) -> u8? { scanner.rest.trim_start_chars(blanks).get(0) }
 
 fn read_run(edit scanner: Scanner, set: AsciiSet) -> Str {
+  claim result == run(past(old scanner.rest, blanks), set)
+  claim scanner.rest == past(past(old scanner.rest, blanks), set)
+
   scanner.skip_while(blanks)
   scanner.eat_while(set)
 }

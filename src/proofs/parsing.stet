@@ -1,0 +1,171 @@
+// Why `parse` reads just the labels that spelling.stet describes.
+//
+// Each `first_` function cuts a part from the front of some text as the parser does, taking all
+// that it can, whether or not the part is well formed. Each `after_` function is what that leaves.
+part of call_number
+
+spec fn run(text: [u8], set: AsciiSet) -> [u8] { text[..text.skip(0, set)] }
+spec fn past(text: [u8], set: AsciiSet) -> [u8] { text[text.skip(0, set)..] }
+
+spec fn starts_in(text: [u8], set: AsciiSet) -> Bool { text.size > 0 and set.has(text[0]) }
+
+spec fn first_number(text: [u8]) -> spelling.Number {
+  spelling.Number { gap: run(text, blanks), digits: run(past(text, blanks), digits) }
+}
+
+spec fn after_number(text: [u8]) -> [u8] { past(past(text, blanks), digits) }
+
+spec fn has_decimals(text: [u8]) -> Bool {
+  text.size >= 2 and text[0] == '.' and '0' <= text[1] <= '9'
+}
+
+spec fn first_decimals(text: [u8]) -> [u8] {
+  if has_decimals(text) { run(text[1..], digits) } else { [] }
+}
+
+spec fn after_decimals(text: [u8]) -> [u8] {
+  if has_decimals(text) { past(text[1..], digits) } else { text }
+}
+
+spec fn has_cutter(text: [u8]) -> Bool { past(text, blanks).first() is some('.' | 'A'..='Z') }
+spec fn has_dot(text: [u8]) -> Bool { past(text, blanks).first() is some('.') }
+
+spec fn from_letter(text: [u8]) -> [u8] {
+  if has_dot(text) { past(past(text, blanks)[1..], blanks) } else { past(text, blanks) }
+}
+
+spec fn first_cutter(text: [u8]) -> spelling.Cutter {
+  rest = from_letter(text)
+  spelling.Cutter {
+    gap: run(text, blanks),
+    gap_after_dot: if has_dot(text) { run(past(text, blanks)[1..], blanks) } else { none },
+    letter: rest.first() else 0,
+    digits: if rest.is_empty() { [] } else { run(rest[1..], digits) },
+  }
+}
+
+spec fn after_cutter(text: [u8]) -> [u8] {
+  claim if text.size > 0 { result.size < text.size }
+  claim not starts_in(result, digits)
+
+  rest = from_letter(text)
+  if rest.is_empty() { [] } else { past(rest[1..], digits) }
+}
+
+spec fn first_cutters(text: [u8]) -> [spelling.Cutter] {
+  decreases text.size
+
+  if has_cutter(text) { [first_cutter(text)] + first_cutters(after_cutter(text)) } else { [] }
+}
+
+spec fn after_cutters(text: [u8]) -> [u8] {
+  claim starts_in(text, digits) or not starts_in(result, digits)
+  decreases text.size
+
+  if has_cutter(text) { after_cutters(after_cutter(text)) } else { text }
+}
+
+spec fn has_year(text: [u8]) -> Bool { past(text, blanks).first() is some('0'..='9') }
+
+spec fn first_year(text: [u8]) -> spelling.Number? {
+  if has_year(text) { first_number(text) } else { none }
+}
+
+spec fn after_year(text: [u8]) -> [u8] {
+  if has_year(text) { after_number(text) } else { text }
+}
+
+spec fn has_volume(text: [u8]) -> Bool {
+  rest = past(text, blanks)
+  rest.size >= 2 and rest[0] == 'v' and rest[1] == '.'
+}
+
+spec fn first_volume(text: [u8]) -> spelling.Volume? {
+  if not has_volume(text) { return none }
+  spelling.Volume { gap: run(text, blanks), number: first_number(past(text, blanks)[2..]) }
+}
+
+spec fn after_volume(text: [u8]) -> [u8] {
+  if has_volume(text) { after_number(past(text, blanks)[2..]) } else { text }
+}
+
+spec fn split(label: [u8]) -> Spelling {
+  from_whole = past(past(label, blanks), capitals)
+  from_decimals = after_number(from_whole)
+  from_cutters = after_decimals(from_decimals)
+  from_year = after_cutters(from_cutters)
+  from_volume = after_year(from_year)
+  Spelling {
+    gap: run(label, blanks),
+    letters: run(past(label, blanks), capitals),
+    whole: first_number(from_whole),
+    decimals: first_decimals(from_decimals),
+    cutters: first_cutters(from_cutters),
+    year: first_year(from_year),
+    volume: first_volume(from_volume),
+    last_gap: after_volume(from_volume),
+  }
+}
+
+// A digit ends a run of capitals.
+proof fn one_capital(text: [u8]) {
+  claim if starts_in(text, capitals) and starts_in(text[1..], digits) {
+    text.skip(0, capitals) == 1
+  }
+}
+
+proof fn split_loses_nothing(label: [u8]) {
+  require spelling.is_valid(split(label))
+  claim spelling.text(split(label)) == label
+
+  from_whole = past(past(label, blanks), capitals)
+  from_decimals = after_number(from_whole)
+  from_cutters = after_decimals(from_decimals)
+  from_year = after_cutters(from_cutters)
+  from_volume = after_year(from_year)
+  prove label == run(label, blanks) + run(past(label, blanks), capitals) + from_whole
+  number_loses_nothing(from_whole)
+  prove from_decimals == spelling.decimals_text(first_decimals(from_decimals)) + from_cutters
+  cutters_lose_nothing(from_cutters)
+  number_loses_nothing(from_year)
+  prove from_year == spelling.year_text(first_year(from_year)) + from_volume
+  volume_loses_nothing(from_volume)
+}
+
+proof fn number_loses_nothing(text: [u8]) {
+  claim text == spelling.number_text(first_number(text)) + after_number(text)
+}
+
+proof fn volume_loses_nothing(text: [u8]) {
+  claim text == spelling.volume_text(first_volume(text)) + after_volume(text)
+
+  if has_volume(text) {
+    rest = past(text, blanks)
+    prove text == run(text, blanks) + rest
+    prove rest == ['v', '.'] + rest[2..]
+    number_loses_nothing(rest[2..])
+  }
+}
+
+proof fn cutter_loses_nothing(text: [u8]) {
+  require spelling.is_cutter(first_cutter(text))
+  claim text == spelling.cutter_text(first_cutter(text)) + after_cutter(text)
+
+  rest = from_letter(text)
+  prove rest == [rest[0]] + run(rest[1..], digits) + after_cutter(text)
+  prove text == run(text, blanks) + past(text, blanks)
+  if has_dot(text) {
+    prove past(text, blanks) == ['.'] + run(past(text, blanks)[1..], blanks) + rest
+  }
+}
+
+proof fn cutters_lose_nothing(text: [u8]) {
+  require every cutter in first_cutters(text) { spelling.is_cutter(cutter) }
+  claim text == spelling.cutters_text(first_cutters(text)) + after_cutters(text)
+  decreases text.size
+
+  if has_cutter(text) {
+    cutter_loses_nothing(text)
+    cutters_lose_nothing(after_cutter(text))
+  }
+}

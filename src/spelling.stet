@@ -1,0 +1,104 @@
+// What a label looks like, for claims. Nothing here is built, and it shares nothing with the
+// parser.
+
+// A label as it's written, cut into its parts. Each `gap` is the spacing before a part.
+pub spec data Spelling {
+  gap: [u8],
+  letters: [u8],
+  whole: Number,
+  decimals: [u8],  // The digits after the class number's point. Without any, there's no point.
+  cutters: [Cutter],
+  year: Number?,
+  volume: Volume?,
+  last_gap: [u8],
+}
+
+pub spec data Number { gap: [u8], digits: [u8] }
+pub spec data Cutter { gap: [u8], gap_after_dot: [u8]?, letter: u8, digits: [u8] }
+pub spec data Volume { gap: [u8], number: Number }
+
+// True if these are the label's parts, with nothing added or left over, and each is well formed.
+pub spec fn spells(parts: Spelling, label: [u8]) -> Bool {
+  is_valid(parts) and text(parts) == label
+}
+
+pub spec fn text(parts: Spelling) -> [u8] {
+  parts.gap
+    + parts.letters
+    + number_text(parts.whole)
+    + decimals_text(parts.decimals)
+    + cutters_text(parts.cutters)
+    + year_text(parts.year)
+    + volume_text(parts.volume)
+    + parts.last_gap
+}
+
+pub spec fn number_text(number: Number) -> [u8] { number.gap + number.digits }
+
+pub spec fn decimals_text(digits: [u8]) -> [u8] {
+  if digits.is_empty() { [] } else { ['.'] + digits }
+}
+
+pub spec fn cutters_text(cutters: [Cutter]) -> [u8] {
+  cutters.flat_map(cutter => cutter_text(cutter))
+}
+
+pub spec fn cutter_text(cutter: Cutter) -> [u8] {
+  dot: [u8] = if cutter.gap_after_dot is some(gap) { ['.'] + gap } else { [] }
+  cutter.gap + dot + [cutter.letter] + cutter.digits
+}
+
+pub spec fn year_text(year: Number?) -> [u8] {
+  if year is some(number) { number_text(number) } else { [] }
+}
+
+pub spec fn volume_text(volume: Volume?) -> [u8] {
+  if volume is some(mark) { mark.gap + ['v', '.'] + number_text(mark.number) } else { [] }
+}
+
+pub spec fn is_valid(parts: Spelling) -> Bool {
+  is_gap(parts.gap)
+    and parts.letters.size > 0
+    and (every c in parts.letters { 'A' <= c <= 'Z' })
+    and is_number(parts.whole)
+    and are_digits(parts.decimals)
+    and (every cutter in parts.cutters { is_cutter(cutter) })
+    and is_year(parts.year)
+    and is_volume(parts.volume)
+    and is_gap(parts.last_gap)
+}
+
+pub spec fn is_number(number: Number) -> Bool {
+  is_gap(number.gap)
+    and number.digits.size > 0
+    and are_digits(number.digits)
+    and value(number) <= 9_223_372_036_854_775_807
+}
+
+pub spec fn is_cutter(cutter: Cutter) -> Bool {
+  is_gap(cutter.gap)
+    and (cutter.gap_after_dot is not some(gap) or is_gap(gap))
+    and 'A' <= cutter.letter <= 'Z'
+    and cutter.digits.size > 0
+    and are_digits(cutter.digits)
+}
+
+// Without a gap, a year's digits would belong to the part before it.
+pub spec fn is_year(year: Number?) -> Bool {
+  year is not some(number)
+    or (is_number(number) and number.gap.size > 0 and number.digits.size == 4)
+}
+
+pub spec fn is_volume(volume: Volume?) -> Bool {
+  volume is not some(mark) or (is_gap(mark.gap) and is_number(mark.number))
+}
+
+pub spec fn is_gap(bytes: [u8]) -> Bool {
+  every c in bytes { c == ' ' or c == '\t' }
+}
+
+pub spec fn are_digits(bytes: [u8]) -> Bool {
+  every c in bytes { '0' <= c <= '9' }
+}
+
+pub spec fn value(number: Number) -> Int { value_of_digits(number.digits, 10) }

@@ -1,5 +1,5 @@
 // Reads and compares call numbers, the shelving labels on spines, such as "QA76.5 .B35 2004 v.2".
-part proofs/parsing
+part proofs/parsing, proofs/one_reading
 
 import scan { Scanner }
 import ./spelling { Spelling }
@@ -55,10 +55,21 @@ pub fn parse(label: Str) -> CallNumber fails Unreadable {
     any parts: Spelling { spelling.spells(parts, label) and means(parts, result) }
   }
 
+  // Every well-formed label is read, and there's no other way to read it.
+  claim every parts: Spelling {
+    if spelling.spells(parts, label) { succeeds and means(parts, result) }
+  }
+
   claim never panics
   claim terminates
 
   spec cut = split(label)
+  prove every parts: Spelling {
+    if spelling.spells(parts, label) { parts == cut }
+  } by {
+    split_undoes_text(parts)
+  }
+
   var scanner = scan.new(label)
   class_letters: Text = read_run(edit scanner, capitals)
   if class_letters.is_empty() { fail Unreadable.no_class_letters }

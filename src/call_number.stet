@@ -1,5 +1,5 @@
 // Reads and compares call numbers, the shelving labels on spines, such as "QA76.5 .B35 2004 v.2".
-part proofs/parsing, proofs/one_reading
+part proofs/parsing, proofs/one_reading, proofs/order
 
 import scan { Scanner }
 import ./spelling { Spelling }
@@ -35,6 +35,16 @@ pub type CallNumber {
 }
 
 CallNumber is Ordered
+
+// Labels that are read compare just as the spec orders what's written on them.
+pub proof fn order_is_the_specs(a: Spelling, a_label: Str, b: Spelling, b_label: Str) {
+  require spelling.spells(a, a_label), spelling.spells(b, b_label)
+  claim (parse(a_label) < parse(b_label)) == (spelling.compare(a, b) < 0)
+  claim (parse(a_label) == parse(b_label)) == (spelling.compare(a, b) == 0)
+  claim (parse(a_label) <= parse(b_label)) == (spelling.compare(a, b) <= 0)
+
+  fields_compare_as_written(a, b, parse(a_label), parse(b_label))
+}
 
 // Why a label can't be read.
 pub table Unreadable | message: Str {

@@ -102,3 +102,39 @@ pub spec fn are_digits(bytes: [u8]) -> Bool {
 }
 
 pub spec fn value(number: Number) -> Int { value_of_digits(number.digits, 10) }
+
+// The order of SPEC.md. It's negative if `a` goes before `b`, and 0 if they're copies. Like each
+// `compare_` function, only its sign matters.
+pub spec fn compare(a: Spelling, b: Spelling) -> Int {
+  if a.letters != b.letters {
+    return if a.letters.less(b.letters) { -1 } else { 1 }
+  }
+
+  if value(a.whole) != value(b.whole) { return value(a.whole) - value(b.whole) }
+  by_decimals = compare_fractions(a.decimals, b.decimals)
+  if by_decimals != 0 { return by_decimals }
+  by_cutters = compare_cutters(a.cutters, b.cutters)
+  if by_cutters != 0 { return by_cutters }
+  by_year = compare_if_present(a.year, b.year)
+  if by_year != 0 { return by_year }
+  compare_if_present(a.volume?.number, b.volume?.number)
+}
+
+// Compares the fractions 0.a and 0.b, over a common denominator.
+pub spec fn compare_fractions(a: [u8], b: [u8]) -> Int {
+  value_of_digits(a, 10) * 10.power(b.size) - value_of_digits(b, 10) * 10.power(a.size)
+}
+
+pub spec fn compare_cutters(a: [Cutter], b: [Cutter]) -> Int {
+  if a.is_empty() or b.is_empty() { return a.size - b.size }
+  if a[0].letter != b[0].letter { return Int(a[0].letter) - Int(b[0].letter) }
+  by_digits = compare_fractions(a[0].digits, b[0].digits)
+  if by_digits != 0 { by_digits } else { compare_cutters(a[1..], b[1..]) }
+}
+
+// A missing part goes first.
+pub spec fn compare_if_present(a: Number?, b: Number?) -> Int {
+  left = a else return if b is none { 0 } else { -1 }
+  right = b else return 1
+  value(left) - value(right)
+}

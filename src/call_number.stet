@@ -46,6 +46,24 @@ pub proof fn order_is_the_specs(a: Spelling, a_label: Str, b: Spelling, b_label:
   fields_compare_as_written(a, b, parse(a_label), parse(b_label))
 }
 
+// A label goes before any that extends it. This is about the text alone, so a slip in
+// `spelling.compare` can't hide one here.
+pub proof fn extension_goes_after(label: Str, more: [u8], longer: Str) {
+  require longer == label + more, not spelling.is_gap(more)
+
+  // What's added is more parts, and not more of the last number.
+  require more is not ['0'..='9', ..], more is not ['.', '0'..='9', ..]
+
+  claim if parse(label) returns first and parse(longer) returns second { first < second }
+
+  split_is_the_only_way(label)
+  split_is_the_only_way(longer)
+  if parse(label) returns first and parse(longer) returns second {
+    more_parts_go_after(split(label), more)
+    fields_compare_as_written(split(label), split(longer), first, second)
+  }
+}
+
 // Why a label can't be read.
 pub table Unreadable | message: Str {
   no_class_letters   | "it doesn't start with capital letters"
@@ -74,11 +92,7 @@ pub fn parse(label: Str) -> CallNumber fails Unreadable {
   claim terminates
 
   spec cut = split(label)
-  prove every parts: Spelling {
-    if spelling.spells(parts, label) { parts == cut }
-  } by {
-    split_undoes_text(parts)
-  }
+  proof split_is_the_only_way(label)
 
   var scanner = scan.new(label)
   class_letters: Text = read_run(edit scanner, capitals)

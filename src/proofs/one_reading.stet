@@ -1,24 +1,64 @@
 // Why a label can be cut into well-formed parts in only one way, which is the parser's.
 part of call_number
 
+proof fn split_is_the_only_way(label: [u8]) {
+  claim every parts: Spelling {
+    if spelling.spells(parts, label) { parts == split(label) }
+  } by {
+    split_undoes_text(parts)
+  }
+}
+
 proof fn split_undoes_text(parts: Spelling) {
   require spelling.is_valid(parts)
   claim split(spelling.text(parts)) == parts
 
-  from_volume = spelling.volume_text(parts.volume) + parts.last_gap
-  from_year = spelling.year_text(parts.year) + from_volume
-  from_cutters = spelling.cutters_text(parts.cutters) + from_year
-  from_decimals = spelling.decimals_text(parts.decimals) + from_cutters
-  from_whole = spelling.number_text(parts.whole) + from_decimals
-  prove spelling.text(parts) == parts.gap + (parts.letters + from_whole)
+  run_reads_back(parts.last_gap, [], blanks)
+  split_keeps_parts(parts, [])
+}
 
-  volume_reads_back(parts.volume, parts.last_gap)
-  year_reads_back(parts.year, from_volume)
-  cutters_read_back(parts.cutters, from_year)
-  decimals_read_back(parts.decimals, from_cutters)
-  number_reads_back_before(parts.whole, from_decimals)
-  run_reads_back(parts.letters, from_whole, capitals)
-  run_reads_back(parts.gap, parts.letters + from_whole, blanks)
+// Text that follows a label leaves its parts as they are, and can only add some at the end.
+proof fn split_keeps_parts(parts: Spelling, more: [u8]) {
+  require spelling.is_valid(parts), ends_number(more)
+
+  spec cut = split(spelling.text(parts) + more)
+  spec rest = parts.last_gap + more
+  spec from_volume = if parts.year is none { after_year(after_cutters(rest)) } else { rest }
+  claim cut
+    == if parts.volume is not none {
+      Spelling { ..parts, last_gap: rest }
+    } else if parts.year is not none {
+      Spelling { ..parts, volume: first_volume(rest), last_gap: after_volume(rest) }
+    } else {
+      Spelling {
+        ..parts,
+        cutters: parts.cutters + first_cutters(rest),
+        year: first_year(after_cutters(rest)),
+        volume: first_volume(from_volume),
+        last_gap: after_volume(from_volume),
+      }
+    }
+
+  volume_on = spelling.volume_text(parts.volume) + rest
+  year_on = spelling.year_text(parts.year) + volume_on
+  cutters_on = spelling.cutters_text(parts.cutters) + year_on
+  decimals_on = spelling.decimals_text(parts.decimals) + cutters_on
+  whole_on = spelling.number_text(parts.whole) + decimals_on
+  prove spelling.text(parts) + more == parts.gap + (parts.letters + whole_on)
+
+  prove ends_number(rest)
+  if parts.volume is some(mark) { volume_reads_back(mark, rest) } else { prove volume_on == rest }
+  if parts.year is some(year) {
+    year_reads_back(year, volume_on)
+  } else {
+    prove year_on == volume_on
+  }
+
+  cutters_read_back(parts.cutters, year_on)
+  decimals_read_back(parts.decimals, cutters_on)
+  number_reads_back_before(parts.whole, decimals_on)
+  run_reads_back(parts.letters, whole_on, capitals)
+  run_reads_back(parts.gap, parts.letters + whole_on, blanks)
 }
 
 // True if this text can't be taken for more of a number that's before it.
@@ -43,32 +83,28 @@ proof fn number_reads_back_before(number: spelling.Number, rest: [u8]) {
   run_reads_back(number.digits, rest, digits)
 }
 
-proof fn volume_reads_back(volume: spelling.Volume?, last_gap: [u8]) {
-  require spelling.is_volume(volume), spelling.is_gap(last_gap)
+proof fn volume_reads_back(mark: spelling.Volume, rest: [u8]) {
+  require spelling.is_volume(mark), ends_number(rest)
 
-  spec text = spelling.volume_text(volume) + last_gap
-  claim first_volume(text) == volume and after_volume(text) == last_gap
+  spec text = spelling.volume_text(mark) + rest
+  claim first_volume(text) == mark and after_volume(text) == rest
   claim ends_number(text) and not has_year(text) and not has_cutter(text)
 
-  if volume is some(mark) {
-    from_mark = ['v', '.'] + (spelling.number_text(mark.number) + last_gap)
-    prove text == mark.gap + from_mark
-    run_reads_back(mark.gap, from_mark, blanks)
-    prove from_mark[2..] == spelling.number_text(mark.number) + last_gap
-    number_reads_back_before(mark.number, last_gap)
-  } else {
-    run_reads_back(last_gap, [], blanks)
-  }
+  from_mark = ['v', '.'] + (spelling.number_text(mark.number) + rest)
+  prove text == mark.gap + from_mark
+  run_reads_back(mark.gap, from_mark, blanks)
+  prove from_mark[2..] == spelling.number_text(mark.number) + rest
+  number_reads_back_before(mark.number, rest)
 }
 
-proof fn year_reads_back(year: spelling.Number?, rest: [u8]) {
-  require spelling.is_year(year), ends_number(rest), not has_year(rest), not has_cutter(rest)
+proof fn year_reads_back(year: spelling.Number, rest: [u8]) {
+  require spelling.is_year(year), ends_number(rest)
 
   spec text = spelling.year_text(year) + rest
   claim first_year(text) == year and after_year(text) == rest
   claim ends_number(text) and not has_cutter(text)
 
-  if year is some(number) { number_reads_back_before(number, rest) }
+  number_reads_back_before(year, rest)
 }
 
 proof fn cutter_reads_back(cutter: spelling.Cutter, rest: [u8]) {
@@ -97,10 +133,11 @@ proof fn cutter_reads_back(cutter: spelling.Cutter, rest: [u8]) {
 
 proof fn cutters_read_back(cutters: [spelling.Cutter], rest: [u8]) {
   require every cutter in cutters { spelling.is_cutter(cutter) }
-  require ends_number(rest), not has_cutter(rest)
+  require ends_number(rest)
 
   spec text = spelling.cutters_text(cutters) + rest
-  claim first_cutters(text) == cutters and after_cutters(text) == rest and ends_number(text)
+  claim first_cutters(text) == cutters + first_cutters(rest)
+  claim after_cutters(text) == after_cutters(rest) and ends_number(text)
 
   decreases cutters.size
 

@@ -29,6 +29,28 @@ proof fn cutters_compare_as_written(
   }
 }
 
+proof fn more_parts_go_after(parts: Spelling, more: [u8]) {
+  require spelling.is_valid(parts), ends_number(more), not spelling.is_gap(more)
+  require spelling.is_valid(split(spelling.text(parts) + more))
+  claim spelling.compare(parts, split(spelling.text(parts) + more)) < 0
+
+  rest = parts.last_gap + more
+  prove not spelling.is_gap(rest)
+  split_keeps_parts(parts, more)
+  more_cutters_go_after(parts.cutters, first_cutters(rest))
+  more_cutters_go_after(parts.cutters, [])
+}
+
+proof fn more_cutters_go_after(cutters: [spelling.Cutter], more: [spelling.Cutter]) {
+  claim spelling.compare_cutters(cutters, cutters + more) == -more.size
+  decreases cutters.size
+
+  if cutters.size > 0 {
+    prove (cutters + more)[1..] == cutters[1..] + more
+    more_cutters_go_after(cutters[1..], more)
+  }
+}
+
 spec fn significant(written: [u8]) -> [u8] { written.trim_end_chars("0") }
 
 // Without their trailing zeros, fractions compare as text just as they do as numbers.

@@ -13,11 +13,7 @@ data Options {
 
 Options is cli.Cli { file as "FILE" }
 
-fn read_scan(file: cli.FileOrDash?) -> Scan {
-  var scan = Scan.new()
-  io.reader_or_stdin(file?.path()).each_line(line => scan.add_line(line))
-  scan
-}
+fn read_scan(file: cli.FileOrDash?) -> Scan { Scan.of(io.reader_or_stdin(file?.path()).read_all()) }
 
 fn main() -> u8 {
   options = cli.read<Options>("shelf-order") catch e { return cli.report(e) }

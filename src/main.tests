@@ -78,9 +78,23 @@ test "labels that only carriage returns divide are reported, with those shown" w
   })
 }
 
+test "a line that looks empty isn't a book, and a broken character ends with its line"
+    with scenarios {
+  stdout = """
+    Can't read "A1\u{fffd}" at position 1 (line 4): a part is unknown or out of place.
+    Can't read "\u{fffd}" at position 3 (line 6): it doesn't start with capital letters.
+    3 books, 2 unreadable, 0 moves.
+
+    """
+
+  with_tool(() => {
+    write_file("scan", concat(["\u{feff}\n \t\r\n\u{a0}\u{c}\nA1", [u8(0xe2)], "\nA2\n\u{0}"]))
+    expect run_command("scan") == CommandResult { exit_code: 1, stdout }
+  })
+}
+
 test "any bytes get a report, with no panic" (lines: List<List<u8>>) {
-  var scan = Scan.new()
-  for line in lines { scan.add_line(line) }
+  scan = Scan.of(lines.join("\n"))
   expect scan.report().count("Can't read \"") >= scan.unreadable_count()
 }
 

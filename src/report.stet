@@ -1,4 +1,4 @@
-// Collects the lines of a scan, and words the moves for a librarian, who counts from 1.
+// Reads the lines of a scan, and words the moves for a librarian, who counts from 1.
 import printf
 import ./call_number { CallNumber, Unreadable }
 import ./shelf { Move }
@@ -8,24 +8,57 @@ type Reading = readable(CallNumber) | unreadable(Unreadable)
 // `label` is the text that was scanned, made safe to print.
 type Book { line_number: Int, label: Text, reading: Reading }
 
-pub type Scan { books: List<Book> = [], line_count: Int = 0 }
+pub type Scan { books: List<Book> }
 
-pub fn Scan.new() -> Scan { Scan {} }
+// Each line that isn't blank is a book. Invalid bytes become U+FFFD, which no readable label has.
+pub fn Scan.of(contents: [u8]) -> Scan {
+  spec lines = contents.utf8_lossy().lines()
 
-// Adds the next book to the right, unless the line is blank.
-pub fn Scan.add_line(edit self, line: [u8]) {
-  @line_count += 1
+  // No book is lost, doubled or out of turn, and each has its own line's number, counted from 1.
+  claim result.books.map(book => book.line_number - 1) == filled_lines(lines)
 
-  // Invalid bytes become U+FFFD, which no readable label has.
-  text = line.utf8_lossy()
-  if text.is_blank() { return }
+  // Each book's label and reading come from that line.
+  claim every book in result.books {
+    book == Book.of(book.line_number, lines[book.line_number - 1])
+  }
 
-  reading = Reading.readable(call_number.parse(text)) catch reason { Reading.unreadable(reason) }
-  @books.push(Book { line_number: @line_count, label: printable(text), reading })
+  text = contents.utf8_lossy()
+  var books = List<Book>()
+  for at, line in text.lines() {
+    invariant books.map(book => book.line_number - 1) == filled_lines(lines[..at])
+    invariant every book in books {
+      1 <= book.line_number <= at and book == Book.of(book.line_number, lines[book.line_number - 1])
+    }
+
+    if not line.is_blank() { books.push(Book.of(at + 1, line)) }
+  }
+
+  Scan { books }
+}
+
+// The indexes of the lines that aren't blank.
+spec fn filled_lines(lines: [Str]) -> [Int] {
+  last = lines.last() else return []
+  earlier = filled_lines(lines[..lines.size - 1])
+  if last.is_blank() { earlier } else { earlier + [lines.size - 1] }
+}
+
+fn Book.of(line_number: Int, line: Str) -> Book {
+  claim result.line_number == line_number and result.label == printable(line)
+  claim match result.reading {
+    :readable(number) => call_number.parse(line) returns parsed and parsed == number
+    :unreadable(reason) => call_number.parse(line) fails problem and problem == reason
+  }
+
+  reading = Reading.readable(call_number.parse(line)) catch reason { Reading.unreadable(reason) }
+  Book { line_number, label: printable(line), reading }
 }
 
 // Only the spacing that `parse` forgives is tidied, so that a label which it refuses looks wrong.
 fn printable(label: Str) -> Text {
+  // A label can't break its line of the report, or forge another.
+  claim every byte in result.bytes { byte >= ' ' }
+
   words = label.split_in(call_number.blanks).filter(word => not word.is_empty())
   printf.replace_control_chars(words.join(" "))
 }

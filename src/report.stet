@@ -67,15 +67,29 @@ pub fn Scan.unreadable_count(self) -> Int { @books.count(book => book.reading is
 
 // Lists the unreadable labels first, since their positions are the ones before any move.
 pub fn Scan.report(self) -> Text {
+  spec planned = shelf.plan(labels_of(@books))
+
+  // It has a line for each unreadable book, one for each planned move, the totals, and no more.
+  claim result == complaints(@books) + instructions(@books, planned) + totals(@books, planned)
+
+  claim never panics
+  claim terminates
+
   var report = ""
   for at, book in @books {
+    invariant report == complaints(@books[..at])
+
     :unreadable(reason) = book.reading else continue
     report.add("Can't read \"{book.label}\" at position {at + 1} (line {book.line_number}): ")
     report.add("{reason.message}.\n")
   }
 
   moves = shelf.plan(@books.map(book => book.call_number()))
-  for at, move in moves { report.add("{at + 1}. {@describe(move)}\n") }
+  for at, move in moves {
+    invariant report == complaints(@books) + instructions(@books, moves[..at])
+
+    report.add("{at + 1}. {@describe(move)}\n")
+  }
 
   report.add("{@books.size.with_noun("book", "books")}, {@unreadable_count()} unreadable, ")
   report.add("{moves.size.with_noun("move", "moves")}.\n")
@@ -87,10 +101,60 @@ fn Book.call_number(self) -> CallNumber? {
 }
 
 fn Scan.describe(self, move: Move) -> Text {
+  claim result == instruction(@books, move)
+
   landmark = match move.after {
     some(neighbor) => "just after {@books[neighbor].label}"
     none => "at the left end"
   }
 
   "Move {@books[move.book].label} from position {move.from + 1} to {move.to + 1}, {landmark}."
+}
+
+// The rest of this file says what the report has to be, without the code above.
+
+spec fn labels_of(books: [Book]) -> [CallNumber?] {
+  books.map(book => if book.reading is :readable(number) { some(number) } else { none })
+}
+
+// The last of these books is at position `books.size`.
+spec fn complaints(books: [Book]) -> [u8] {
+  book = books.last() else return []
+  earlier = complaints(books[..books.size - 1])
+  :unreadable(reason) = book.reading else return earlier
+  earlier
+    + "Can't read \"{book.label}\" at position {books.size} (line {book.line_number}): {reason.message}.\n"
+}
+
+spec fn instructions(books: [Book], moves: [Move]) -> [u8] {
+  move = moves.last() else return []
+  instructions(books, moves[..moves.size - 1]) + "{moves.size}. " + instruction(books, move) + "\n"
+}
+
+spec fn instruction(books: [Book], move: Move) -> [u8] {
+  landmark: [u8] = if move.after is some(neighbor) {
+    "just after " + label_of(books, neighbor)
+  } else {
+    "at the left end"
+  }
+
+  "Move "
+    + label_of(books, move.book)
+    + " from position {move.from + 1} to {move.to + 1}, "
+    + landmark
+    + "."
+}
+
+// `plan` only names books that are on the shelf.
+spec fn label_of(books: [Book], book: Int) -> [u8] {
+  if 0 <= book < books.size { books[book].label } else { [] }
+}
+
+spec fn totals(books: [Book], moves: [Move]) -> [u8] {
+  unreadable = books.count(book => book.reading is :unreadable(_))
+  counted(books.size, "book") + ", {unreadable} unreadable, " + counted(moves.size, "move") + ".\n"
+}
+
+spec fn counted(count: Int, noun: [u8]) -> [u8] {
+  decimal_with_commas(count) + " " + noun + if count == 1 { "" } else { "s" }
 }

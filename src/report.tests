@@ -1,0 +1,50 @@
+// A line of a scan, and how it's printed. Readable labels sort by `rank`, and the others have 0.
+table Line    | scanned: Str  | printed: Str      | rank: Int {
+  empty       | ""            | ""                | 0
+  spaces      | " \t"         | ""                | 0
+  smudged     | " QA9  .B?"   | "QA9 .B?"         | 0
+  two_labels  | "QA9\rQA76"   | "QA9\u{fffd}QA76" | 0
+  first       | "QA9"         | "QA9"             | 1
+  second      | "QA76\t.B35 " | "QA76 .B35"       | 2
+  second_copy | "QA76.B350"   | "QA76.B350"       | 2
+  third       | "QA76 .B4\r"  | "QA76 .B4"        | 3
+  fourth      | "QA100"       | "QA100"           | 4
+}
+
+// Returns the number that comes just after `words`.
+fn number_after(line: Str, words: Str) -> Int {
+  (_, some(rest)) = line.cut_text(words) else panic("no '{words}' in {line}")
+  rest[..rest.skip(0, ascii_set("0123456789"))].to_int() else panic("no number in {line}")
+}
+
+test "a librarian who has only the report finds each book, and sorts the shelf" (
+  lines: List<Line>,
+) {
+  report = Scan.of(lines.map(line => "{line.scanned}\n").join("")).report()
+  printed = report.lines()
+
+  var books = List<Line>(), unreadable = 0
+  for at, line in lines {
+    if line is :empty | :spaces { continue }
+    books.push(line)
+    if line.rank > 0 { continue }
+    expect printed[unreadable].starts_with(
+      "Can't read \"{line.printed}\" at position {books.size} (line {at + 1}): "
+    )
+    unreadable += 1
+  }
+
+  moves = printed[unreadable..printed.size - 1]
+  for turn, move in moves {
+    (from, to) = (number_after(move, "from position "), number_after(move, " to "))
+    book = books.remove(from - 1)
+    books.insert(to - 1, book)
+    expect book.rank > 0 and (to == 1 or books[to - 2].rank > 0)
+    landmark = if to == 1 { "at the left end" } else { "just after {books[to - 2].printed}" }
+    expect move == "{turn + 1}. Move {book.printed} from position {from} to {to}, {landmark}."
+  }
+
+  expect books.map(book => book.rank).filter(rank => rank > 0).is_sorted()
+  expect printed[printed.size - 1]
+    == "{books.size.with_noun("book")}, {unreadable} unreadable, {moves.size.with_noun("move")}."
+}

@@ -1,6 +1,8 @@
 // shelf-order [FILE]
 //
 // Reads a scan of a shelf, and prints the fewest moves that put it in order.
+must not panic
+
 import cli
 import io
 import ./report { Scan }
@@ -16,6 +18,17 @@ Options is cli.Cli { file as "FILE" }
 fn read_scan(file: cli.FileOrDash?) -> Scan { Scan.of(io.reader_or_stdin(file?.path()).read_all()) }
 
 fn main() -> u8 {
+  // Once it has read a scan, it prints that scan's report and nothing else, or exits with 3. It
+  // exits with 1 just when some label is unreadable.
+  claim every io.Reader.read_all(_, _) returned contents {
+    result == 3
+      or (io.printed() == Scan.of(contents).report().bytes
+        and result == if Scan.of(contents).unreadable_count() > 0 { 1 } else { 0 })
+  }
+
+  claim never uses files except [files.read]
+  claim never uses programs
+
   options = cli.read<Options>("shelf-order") catch e { return cli.report(e) }
   scan = read_scan(options.file) catch e { return io.report(2, "shelf-order: {e}") }
   io.with_stdout(add => add(scan.report())) catch e {

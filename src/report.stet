@@ -63,7 +63,11 @@ fn printable(label: Str) -> Text {
   printf.replace_control_chars(words.join(" "))
 }
 
-pub fn Scan.unreadable_count(self) -> Int { @books.count(book => book.reading is :unreadable(_)) }
+pub fn Scan.unreadable_count(self) -> Int {
+  claim (result == 0) == every book in @books { book.reading is :readable(_) }
+
+  @books.count(book => book.reading is :unreadable(_))
+}
 
 // Lists the unreadable labels first, since their positions are the ones before any move.
 pub fn Scan.report(self) -> Text {

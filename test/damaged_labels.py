@@ -1,0 +1,70 @@
+#!/usr/bin/env python3
+# Compares the built program with a regular expression written from README.md. The proofs trust
+# src/spelling.stet to say what a label is and how it sorts, so this is a second opinion on that.
+import itertools
+import os
+import re
+import subprocess
+from fractions import Fraction
+
+GAP = r"[ \t]*"
+LABEL = re.compile(
+    rf"{GAP}([A-Z]+){GAP}([0-9]+(?:\.[0-9]+)?)((?:{GAP}(?:\.{GAP})?[A-Z][0-9]+)*)"
+    rf"(?:[ \t]+([0-9]{{4}}))?(?:{GAP}v\.{GAP}([0-9]+))?{GAP}"
+)
+
+# Spaces, dots and zeros are the damage that can change what a label means.
+DAMAGE = ["", " ", "\t", ".", "0", "5", "B", "v", "\r", "\f"]
+SAMPLES = ["QA70.05 .B30 C4 2004 v.10", "E184.A1", "Z1 2000", "Z1 v.2"]
+
+
+def value_of(label):
+    """Returns what the label sorts by, or None if it's unreadable."""
+    match = LABEL.fullmatch(label)
+    if not match:
+        return None
+    letters, number, cutters, year, volume = match.groups()
+    cutters = [(letter, Fraction("0." + digits)) for letter, digits in re.findall(r"([A-Z])([0-9]+)", cutters)]
+    return letters, Fraction(number), cutters, [int(year)] if year else [], [int(volume)] if volume else []
+
+
+def damaged(labels):
+    """Returns the labels that inserting, replacing or deleting one character can make."""
+    return {
+        label[:at] + damage + label[at + removed :]
+        for label in labels
+        for at in range(len(label) + 1)
+        for damage in DAMAGE
+        for removed in (0, 1)
+    }
+
+
+def run(labels):
+    scan = "".join(label + "\r\n" for label in labels).encode()
+    result = subprocess.run([os.environ["PROGRAM"]], input=scan, capture_output=True)
+    assert result.stderr == b"", result.stderr
+    return result.returncode, result.stdout.decode()
+
+
+short = {"A" + "".join(rest) for size in range(7) for rest in itertools.product(" .05Bv", repeat=size)}
+labels = sorted(damaged(damaged(SAMPLES)) | short)
+values = {label: value_of(label) for label in labels}
+readable = sorted((label for label in labels if values[label]), key=values.get)
+unreadable = [label for label in labels if not values[label]]
+assert len(readable) > 10_000 and len(unreadable) > 10_000, (len(readable), len(unreadable))
+
+# Each readable label is read, and they're in order whichever way round the copies stand.
+for shelf in readable, sorted(reversed(readable), key=values.get):
+    code, report = run(shelf)
+    assert (code, report) == (0, f"{len(shelf):,} books, 0 unreadable, 0 moves.\n"), report[:1000]
+
+# No two that differ are taken for copies: with one of each in reverse, only one book can stay.
+distinct = [next(copies) for _, copies in itertools.groupby(readable, key=values.get)]
+summary = run(reversed(distinct))[1].splitlines()[-1]
+assert summary == f"{len(distinct):,} books, 0 unreadable, {len(distinct) - 1:,} moves.", summary
+
+# All the others are reported.
+code, report = run(unreadable)
+reported = {int(line) for line in re.findall(r"^Can't read .* \(line ([0-9]+)\): ", report, re.MULTILINE)}
+guessed = [label for line, label in enumerate(unreadable, 1) if line not in reported]
+assert (code, guessed) == (1, []), (code, guessed[:10])

@@ -26,6 +26,10 @@ fn main() -> u8 {
         and result == if Scan.of(contents).unreadable_count() > 0 { 1 } else { 0 })
   }
 
+  // It only gives up when something has failed.
+  claim cli.read failed or read_scan failed or io.Reader.read_all returned _
+  claim if result == 3 { cli.read failed or io.with_stdout failed }
+
   claim never uses files except [files.read]
   claim never uses programs
 

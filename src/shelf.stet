@@ -22,6 +22,9 @@ pub fn plan(labels: [CallNumber?]) -> List<Move> {
     if is_sorted(labels, after_moves(labels.size, rival)) { result.size <= rival.size }
   }
 
+  // Copies aren't swapped.
+  claim keeps_order_of_copies(labels, after_moves(labels.size, result))
+
   // Each move can be made when its turn comes, and names the right books.
   claim every turn, move in result { is_accurate(move, after_moves(labels.size, result[..turn])) }
 
@@ -78,6 +81,18 @@ pub spec fn may_precede(labels: [CallNumber?], left: Int, right: Int) -> Bool {
     a <= b
   } else {
     true
+  }
+}
+
+pub spec fn keeps_order_of_copies(labels: [CallNumber?], books: [Int]) -> Bool {
+  every right in 0..books.size {
+    every left in 0..right {
+      if is_readable(labels, books[left])
+          and is_readable(labels, books[right])
+          and labels[books[left]] == labels[books[right]] {
+        books[left] < books[right]
+      }
+    }
   }
 }
 

@@ -98,17 +98,10 @@ pub fn parse(label: Str) -> CallNumber fails Unreadable {
   class_letters: Text = read_run(edit scanner, capitals)
   if class_letters.is_empty() { fail Unreadable.no_class_letters }
   class_whole = read_whole_number(edit scanner) else fail Unreadable.no_class_number
-  prove cut.whole == first_number(past(past(label, blanks), capitals))
-  prove not starts_in(scanner.rest, digits)
   class_fraction = read_decimals(edit scanner)
-  prove not starts_in(scanner.rest, digits)
-  prove cut.cutters == first_cutters(scanner.rest)
   cutters = read_cutters(edit scanner)
-  prove cut.year == first_year(scanner.rest)
   year = read_year(edit scanner)
-  prove cut.volume == first_volume(scanner.rest)
   volume = read_volume(edit scanner)
-  prove cut.last_gap == scanner.rest
   if next_part(scanner) is not none { fail Unreadable.extra_text }
 
   number = CallNumber { class_letters, class_whole, class_fraction, cutters, year, volume }
@@ -167,8 +160,8 @@ fn read_cutters(edit scanner: Scanner) -> List<Cutter> {
   while next_part(scanner) is some('.' | 'A'..='Z') {
     invariant written == done + first_cutters(scanner.rest)
     invariant after_cutters(scanner.rest) == after_cutters(old scanner.rest)
-    invariant means_cutters(done, cutters)
     invariant every cutter in done { spelling.is_cutter(cutter) }
+    invariant means_cutters(done, cutters)  // This ties what's read to what's written.
 
     spec done = done + [first_cutter(scanner.rest)]
     cutters.push(read_cutter(edit scanner))

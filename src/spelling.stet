@@ -1,5 +1,5 @@
-// What a label looks like, for claims. Nothing here is built, and it shares nothing with the
-// parser.
+// What a label looks like and how labels sort, for claims. Nothing here is built, and it shares
+// nothing with the parser.
 
 // A label as it's written, cut into its parts. Each `gap` is the spacing before a part.
 pub spec data Spelling {

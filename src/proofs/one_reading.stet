@@ -46,7 +46,6 @@ proof fn split_keeps_parts(parts: Spelling, more: [u8]) {
   whole_on = spelling.number_text(parts.whole) + decimals_on
   prove spelling.text(parts) + more == parts.gap + (parts.letters + whole_on)
 
-  prove ends_number(rest)
   if parts.volume is some(mark) { volume_reads_back(mark, rest) } else { prove volume_on == rest }
   if parts.year is some(year) {
     year_reads_back(year, volume_on)
@@ -67,8 +66,6 @@ spec fn ends_number(text: [u8]) -> Bool { not starts_in(text, digits) and not ha
 proof fn run_reads_back(written: [u8], rest: [u8], set: AsciiSet) {
   require (every c in written { set.has(c) }), not starts_in(rest, set)
   claim run(written + rest, set) == written and past(written + rest, set) == rest
-
-  prove (written + rest).skip(0, set) == written.size
 }
 
 proof fn number_reads_back_before(number: spelling.Number, rest: [u8]) {
@@ -78,9 +75,7 @@ proof fn number_reads_back_before(number: spelling.Number, rest: [u8]) {
   claim first_number(text) == number and after_number(text) == rest
   claim has_year(text) and not starts_in(text, capitals)
 
-  prove text == number.gap + (number.digits + rest)
   run_reads_back(number.gap, number.digits + rest, blanks)
-  run_reads_back(number.digits, rest, digits)
 }
 
 proof fn volume_reads_back(mark: spelling.Volume, rest: [u8]) {
@@ -90,10 +85,6 @@ proof fn volume_reads_back(mark: spelling.Volume, rest: [u8]) {
   claim first_volume(text) == mark and after_volume(text) == rest
   claim ends_number(text) and not has_year(text) and not has_cutter(text)
 
-  from_mark = ['v', '.'] + (spelling.number_text(mark.number) + rest)
-  prove text == mark.gap + from_mark
-  run_reads_back(mark.gap, from_mark, blanks)
-  prove from_mark[2..] == spelling.number_text(mark.number) + rest
   number_reads_back_before(mark.number, rest)
 }
 
@@ -119,16 +110,10 @@ proof fn cutter_reads_back(cutter: spelling.Cutter, rest: [u8]) {
     dotted = ['.'] + (gap + lettered)
     prove text == cutter.gap + dotted
     run_reads_back(cutter.gap, dotted, blanks)
-    prove dotted[1..] == gap + lettered
     run_reads_back(gap, lettered, blanks)
   } else {
-    prove text == cutter.gap + lettered
     run_reads_back(cutter.gap, lettered, blanks)
   }
-
-  prove from_letter(text) == lettered
-  prove lettered[1..] == cutter.digits + rest
-  run_reads_back(cutter.digits, rest, digits)
 }
 
 proof fn cutters_read_back(cutters: [spelling.Cutter], rest: [u8]) {
@@ -143,7 +128,6 @@ proof fn cutters_read_back(cutters: [spelling.Cutter], rest: [u8]) {
 
   if cutters.first() is some(cutter) {
     later = spelling.cutters_text(cutters[1..]) + rest
-    prove cutters == [cutter] + cutters[1..]
     prove text == spelling.cutter_text(cutter) + later
     cutters_read_back(cutters[1..], rest)
     cutter_reads_back(cutter, later)
@@ -156,9 +140,4 @@ proof fn decimals_read_back(decimals: [u8], rest: [u8]) {
   spec text = spelling.decimals_text(decimals) + rest
   claim first_decimals(text) == decimals and after_decimals(text) == rest
   claim not starts_in(text, digits)
-
-  if decimals.size > 0 {
-    prove text[1..] == decimals + rest
-    run_reads_back(decimals, rest, digits)
-  }
 }

@@ -25,7 +25,6 @@ proof fn cutters_compare_as_written(
   if a.size > 0 and b.size > 0 {
     fractions_compare_as_text(a[0].digits, b[0].digits)
     cutters_compare_as_written(a[1..], b[1..], left[1..], right[1..])
-    prove left == [left[0]] + left[1..] and right == [right[0]] + right[1..]
   }
 }
 
@@ -45,10 +44,7 @@ proof fn more_cutters_go_after(cutters: [spelling.Cutter], more: [spelling.Cutte
   claim spelling.compare_cutters(cutters, cutters + more) == -more.size
   decreases cutters.size
 
-  if cutters.size > 0 {
-    prove (cutters + more)[1..] == cutters[1..] + more
-    more_cutters_go_after(cutters[1..], more)
-  }
+  if cutters.size > 0 { more_cutters_go_after(cutters[1..], more) }
 }
 
 spec fn significant(written: [u8]) -> [u8] { written.trim_end_chars("0") }
@@ -61,12 +57,12 @@ proof fn fractions_compare_as_text(a: [u8], b: [u8]) {
   decreases a.size
 
   zero_is_empty(a)
-  zero_is_empty(b)
+  zero_is_empty(b)  // This settles the case where `b` has no digits, as the last does for `a`.
   if a.size > 0 and b.size > 0 {
     fractions_compare_as_text(a[1..], b[1..])
     first_digits_decide(a, b)
     significant_by_first(a)
-    significant_by_first(b)
+    significant_by_first(b)  // Both texts have to be split as their values were.
   }
 }
 
@@ -126,8 +122,5 @@ proof fn value_by_first(written: [u8]) {
 
   decreases written.size
 
-  if written.size > 1 {
-    value_by_first(written[..written.size - 1])
-    prove written[..written.size - 1][1..] == written[1..][..written.size - 2]
-  }
+  if written.size > 1 { value_by_first(written[..written.size - 1]) }
 }

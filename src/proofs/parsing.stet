@@ -127,7 +127,6 @@ proof fn split_loses_nothing(label: [u8]) {
   number_loses_nothing(from_whole)
   prove from_decimals == spelling.decimals_text(first_decimals(from_decimals)) + from_cutters
   cutters_lose_nothing(from_cutters)
-  number_loses_nothing(from_year)
   prove from_year == spelling.year_text(first_year(from_year)) + from_volume
   volume_loses_nothing(from_volume)
 }
@@ -138,25 +137,11 @@ proof fn number_loses_nothing(text: [u8]) {
 
 proof fn volume_loses_nothing(text: [u8]) {
   claim text == spelling.volume_text(first_volume(text)) + after_volume(text)
-
-  if has_volume(text) {
-    rest = past(text, blanks)
-    prove text == run(text, blanks) + rest
-    prove rest == ['v', '.'] + rest[2..]
-    number_loses_nothing(rest[2..])
-  }
 }
 
 proof fn cutter_loses_nothing(text: [u8]) {
   require spelling.is_cutter(first_cutter(text))
   claim text == spelling.cutter_text(first_cutter(text)) + after_cutter(text)
-
-  rest = from_letter(text)
-  prove rest == [rest[0]] + run(rest[1..], digits) + after_cutter(text)
-  prove text == run(text, blanks) + past(text, blanks)
-  if has_dot(text) {
-    prove past(text, blanks) == ['.'] + run(past(text, blanks)[1..], blanks) + rest
-  }
 }
 
 proof fn cutters_lose_nothing(text: [u8]) {

@@ -11,6 +11,8 @@
 - **Is a blank line a book whose label didn't scan?** Here it isn't a book, and takes no position.
 - **Does a carriage return alone end a line?** Here only LF or CR LF does. Labels that only carriage
   returns divide are reported as one unreadable label.
+- **Is there a limit on cutters?** The spec gives none, so two labels that are scanned onto one line
+  with a space between them, as in `E184 .A1 E99 .C5`, can be read as one.
 
 ## Rules that must always hold
 1. If I follow the moves in order, the books with readable labels end up sorted, and none is lost.
@@ -20,6 +22,7 @@
 4. A label that can't be read is reported, and never guessed at.
 5. No move takes a book with an unreadable label, or uses it as a landmark.
 6. Each move tells me exactly which book to take and where to put it, even among identical copies.
+7. The report has each unreadable book once, at its own position and line, and just the planned moves.
 
 ## Other rules
 - Numbers that are equal tie, however they're written: `QA076.50 .B350` is a copy of `QA76.5 .B35`.

@@ -33,11 +33,13 @@ be opened, and 3 if the output couldn't be written.
 
 A label goes before any that extends it. Spaces and tabs between parts may be added or left out, and
 so may those after a cutter's dot or `v.`, but a year needs one before it. A space inside a number, or
-between a cutter's letter and digits, isn't forgiven. Nor is anything else, such as lower case.
+between a cutter's letter and digits, isn't forgiven. Nor is anything else, such as lower case, or a
+carriage return that isn't part of a line's CR LF ending.
 
 ## The library
 
-It's src/call_number.stet and src/shelf.stet, and it does no input or output. From a file in src/:
+It's src/call_number.stet and src/shelf.stet, with what they import from src/, and it does no input or
+output. From a file in src/:
 
 ```stet
 import ./call_number { CallNumber }
@@ -67,19 +69,43 @@ books takes about 2 seconds, and one of 300,000 about 20.
 
 ## What's proved, and what's tested
 
-For any labels that `shelf.plan` is given, it's proved of the moves that it returns that:
+**Labels.** src/spelling.stet says, apart from the parser, what a well-formed label is and how two of
+them sort. For any text, it's proved that:
 
-- Following them in order leaves the readable labels sorted, by the library's `<`.
-- No shorter list of moves does that, where a move takes one book out and puts it back anywhere.
+- `call_number.parse` reads it if it's well formed, and otherwise refuses it.
+- What's read is the value of each part as it's written, and there's no other way to cut the text into
+  well-formed parts.
+- `<`, `<=` and `==` on labels that were read give the order that it defines.
+- If adding more parts to a readable label leaves it readable, the shorter one goes first.
+
+That can't catch damage that leaves a well-formed label. `QA76 .B352004` is one long cutter, and
+`E184 .A1 E99 .C5` is one label with three cutters, whatever was meant.
+
+**Moves.** For any labels that `shelf.plan` is given, it's proved of the moves that it returns that:
+
+- Following them in order leaves the readable labels sorted, and copies in the order that they had.
+- No shorter list of moves sorts them, where a move takes one book out and puts it back anywhere.
 - Each move can be made when its turn comes, and names the book at its position and the one that it
   lands after.
 - No move takes a book with an unreadable label, or names one as the book to land after.
 
-It's also proved that `shelf.plan` and `call_number.parse` always finish, and never panic.
+**The command.** For any bytes that it reads, it's proved that:
+
+- Each line that isn't blank is one book, in the order of the lines, and is read by `parse`.
+- It prints a line for each unreadable book, with its own position, line number and reason, then each
+  planned move in turn, then the totals, and nothing else. No label can put a line break in those.
+- It exits with 1 if a label is unreadable and 0 if none is, unless the report couldn't be written.
+
+The command can't panic, and parsing, planning and wording the report always finish. All of this
+supposes that memory doesn't run out, and relies on Stet's own libraries.
 
 These are only tested:
 
-- Reading labels, and refusing the ones that would need a guess, with examples and damaged labels.
-- That `<` is the order above, with examples and a model.
-- The command: reading the scan, and wording the moves. A script follows its printed moves on a shelf
-  of 50,000 books.
+- That src/spelling.stet says what this page does. A script compares the command with a regular
+  expression and exact fractions, on labels with stray or missing spaces, dots and zeros.
+- Which reason is given for an unreadable label.
+- That a printed label is the scanned one with its spacing tidied, and that `parse` reads a printed
+  `CallNumber` back.
+- That the report's words can be followed. A test follows them on generated scans, and a script on a
+  shelf of 50,000 books.
+- Which file is read, `--help`, and what happens when a scan can't be opened or the output is lost.

@@ -78,6 +78,22 @@ test "labels that only carriage returns divide are reported, with those shown" w
   })
 }
 
+test "a character that's invisible, or looks like an allowed one, is marked" with scenarios {
+  stdout = """
+    Can't read "QA76\u{fffd}.B35" at position 1 (line 1): a part is unknown or out of place.
+    Can't read "\u{fffd}QA77" at position 2 (line 2): it doesn't start with capital letters.
+    Can't read "\u{fffd}35" at position 3 (line 3): it doesn't start with capital letters.
+    3 books, 3 unreadable, 0 moves.
+
+    """
+
+  with_tool(() => {
+    // A no-break space, the byte order mark of a second scan, and a Cyrillic letter like P.
+    expect run_command("", input: "QA76\u{a0}.B35\n\u{feff}QA77\n\u{420}35\n")
+      == CommandResult { exit_code: 1, stdout }
+  })
+}
+
 test "a line that looks empty isn't a book, and a broken character ends with its line"
     with scenarios {
   stdout = """

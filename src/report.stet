@@ -59,6 +59,9 @@ fn printable(label: Str) -> Text {
   // A label can't break its line of the report, or forge another.
   claim every byte in result.bytes { byte >= ' ' }
 
+  // Nothing in it is invisible, or can pass for a character that labels have.
+  claim every c in result.chars { c is ' '..='~' | '\u{fffd}' }
+
   words = label.split_in(call_number.blanks).filter(word => not word.is_empty())
   printf.replace_control_chars(words.join(" "))
 }

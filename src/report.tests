@@ -48,3 +48,23 @@ test "a librarian who has only the report finds each book, and sorts the shelf" 
   expect printed[printed.size - 1]
     == "{books.size.with_noun("book")}, {unreadable} unreadable, {moves.size.with_noun("move")}."
 }
+
+// Returns the label as the report quotes it, from a scan whose only book has an unreadable one.
+fn quoted_in_report(label: Str) -> Text {
+  report = Scan.of("\n{label}\n").report()
+  (quoted, _) = report.trim_prefix("Can't read \"").cut_text("\" at position 1 (line 2): ")
+  quoted
+}
+
+test "each character of a refused label is shown, as itself if it's visible ASCII, or as a mark" (
+  chars: List<Char>,
+) {
+  var scanned = "?", expected = "?"
+  for c in chars {
+    if c is ' ' | '\t' | '\n' { continue }  // These divide words and books.
+    scanned.add("{c}B35 ")
+    expected.add(if c is '!'..='~' { "{c}B35 " } else { "\u{fffd}B35 " })
+  }
+
+  expect quoted_in_report("{scanned}?") == "{expected}?"
+}

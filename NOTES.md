@@ -29,5 +29,5 @@
 - A class number's whole part, or a volume, above 9,223,372,036,854,775,807 makes a label unreadable.
 - Moves come in the order of their labels, so the book to land after is always in place already.
 - A line is blank if it has only white space of any kind, such as a no-break space or a form feed.
-- A label is printed as it was scanned, but with single spaces, and with U+FFFD in place of control
-  characters and invalid bytes.
+- A label is printed as it was scanned, but with single spaces, and with U+FFFD in place of invalid
+  bytes and of each character that isn't visible ASCII, such as a no-break space or a Cyrillic letter.

@@ -1,5 +1,4 @@
 // Reads the lines of a scan, and words the moves for a librarian, who counts from 1.
-import printf
 import ./call_number { CallNumber, Unreadable }
 import ./shelf { Move }
 
@@ -54,7 +53,8 @@ fn Book.of(line_number: Int, line: Str) -> Book {
   Book { line_number, label: printable(line), reading }
 }
 
-// Only the spacing that `parse` forgives is tidied, so that a label which it refuses looks wrong.
+// Only the spacing that `parse` forgives is tidied, and whatever isn't visible ASCII becomes
+// U+FFFD, so that a label which it refuses looks wrong.
 fn printable(label: Str) -> Text {
   // A label can't break its line of the report, or forge another.
   claim every byte in result.bytes { byte >= ' ' }
@@ -63,7 +63,7 @@ fn printable(label: Str) -> Text {
   claim every c in result.chars { c is ' '..='~' | '\u{fffd}' }
 
   words = label.split_in(call_number.blanks).filter(word => not word.is_empty())
-  printf.replace_control_chars(words.join(" "))
+  Text.from_chars(words.join(" ").char_list().map(c => if c is ' '..='~' { c } else { '\u{fffd}' }))
 }
 
 pub fn Scan.unreadable_count(self) -> Int {

@@ -5,6 +5,7 @@ must not panic
 
 import cli
 import io
+import system
 import ./report { Scan }
 
 // Prints the fewest moves that put a shelf in order. The scan has one call number on each line,
@@ -29,6 +30,9 @@ fn main() -> u8 {
   // It only gives up when something has failed.
   claim cli.read failed or read_scan failed or io.Reader.read_all returned _
   claim if result == 3 { cli.read failed or io.with_stdout failed }
+
+  // No scan is refused for its size.
+  claim before io.Reader.read_all(_, max_bytes) { max_bytes == system.no_limit }
 
   claim never uses files except [files.read]
   claim never uses programs

@@ -19,7 +19,8 @@ second one is where the book ends up. They tell identical copies apart. Leave un
 shelf until you've finished, since positions count them too.
 
 It exits with 0 if every label was read, 1 if some weren't, 2 for a bad argument or a scan that can't
-be opened, and 3 if the output couldn't be written.
+be read, and 3 if the report couldn't be written. If whatever reads its output stops early, as `head`
+does, it exits quietly with 141.
 
 ## Labels
 
@@ -64,8 +65,9 @@ fn main() {
 }
 ```
 
-Planning takes time in proportion to the books times the moves. A fully shuffled scan of 100,000
-books takes about 2 seconds, and one of 300,000 about 20.
+Planning takes time in proportion to the books times the moves. A fully shuffled scan of 10,000 books
+takes under a tenth of a second, one of 100,000 takes 2 to 5 seconds, and one of 300,000 can take a
+minute.
 
 ## What's proved, and what's tested
 
@@ -75,11 +77,12 @@ them sort. For any text, it's proved that:
 - `call_number.parse` reads it if it's well formed, and otherwise refuses it.
 - What's read is the value of each part as it's written, and there's no other way to cut the text into
   well-formed parts.
-- `<`, `<=` and `==` on labels that were read give the order that it defines.
+- `<`, `<=` and `==` on labels that were read give the order in src/spelling.stet.
 - If adding more parts to a readable label leaves it readable, the shorter one goes first.
 
-That can't catch damage that leaves a well-formed label. `QA76 .B352004` is one long cutter, and
-`E184 .A1 E99 .C5` is one label with three cutters, whatever was meant.
+That can't catch damage that leaves a well-formed label. Whatever was meant, `QA76 .B352004` has one
+long cutter, `QA76 .B35 V10` has two cutters and no volume, and `E184 .A1 E99 .C5` is one label with
+three cutters.
 
 **Moves.** For any labels that `shelf.plan` is given, it's proved of the moves that it returns that:
 
@@ -93,19 +96,22 @@ That can't catch damage that leaves a well-formed label. `QA76 .B352004` is one 
 
 - Each line that isn't blank is one book, in the order of the lines, and is read by `parse`.
 - It prints a line for each unreadable book, with its own position, line number and reason, then each
-  planned move in turn, then the totals, and nothing else. No label can put a line break in those.
+  planned move in turn, then the totals, and nothing else.
+- A printed label has only visible ASCII, spaces and the mark U+FFFD. So it can't break its line, or
+  hide a character.
 - It exits with 1 if a label is unreadable and 0 if none is, unless the report couldn't be written.
 
-The command can't panic, and parsing, planning and wording the report always finish. All of this
-supposes that memory doesn't run out, and relies on Stet's own libraries.
+The command sets no limit on a scan's size, and can't panic. Parsing, planning and wording the report
+always finish. All of this supposes that memory doesn't run out, and relies on Stet's own libraries.
 
 These are only tested:
 
 - That src/spelling.stet says what this page does. A script compares the command with a regular
   expression and exact fractions, on labels with stray or missing spaces, dots and zeros.
 - Which reason is given for an unreadable label.
-- That a printed label is the scanned one with its spacing tidied, and that `parse` reads a printed
-  `CallNumber` back.
+- That a printed label is the scanned one, with its spacing tidied and its odd characters marked, and
+  that `parse` reads a printed `CallNumber` back.
 - That the report's words can be followed. A test follows them on generated scans, and a script on a
   shelf of 50,000 books.
-- Which file is read, `--help`, and what happens when a scan can't be opened or the output is lost.
+- That the right file is read, from its first line.
+- `--help`, and what happens when a scan can't be opened or the output is lost.

@@ -51,6 +51,35 @@ test "unreadable labels are reported, and the other books are still sorted" with
   })
 }
 
+test "a shelf that's scanned onto one line is reported" with scenarios {
+  stdout = """
+    Can't read "E184 .A1 E99 .C5 F3 .B2 D1 .A5" at position 1 (line 1): it has more than three cutters.
+    1 book, 1 unreadable, 0 moves.
+
+    """
+
+  with_tool(() => {
+    for gap in ["\t", " "] {
+      expect run_command("", input: "E184 .A1{gap}E99 .C5{gap}F3 .B2{gap}D1 .A5\n")
+        == CommandResult { exit_code: 1, stdout }
+    }
+  })
+}
+
+test "a label with three cutters is sorted, and one with four is reported" with scenarios {
+  input = "G3804 .N4 P2 S7 1999 v.12345\nG3804 .N4 P2 S7 T1\nG3804 .N4 P2 S81234\nG3804 .N4 P2\n"
+  stdout = """
+    Can't read "G3804 .N4 P2 S7 T1" at position 2 (line 2): it has more than three cutters.
+    1. Move G3804 .N4 P2 from position 4 to 1, at the left end.
+    4 books, 1 unreadable, 1 move.
+
+    """
+
+  with_tool(() => {
+    expect run_command("", input: input) == CommandResult { exit_code: 1, stdout }
+  })
+}
+
 test "invalid bytes and control characters are unreadable, and aren't printed" with scenarios {
   stdout = """
     Can't read "A1\u{fffd}" at position 1 (line 1): a part is unknown or out of place.

@@ -62,6 +62,7 @@ pub spec fn is_valid(parts: Spelling) -> Bool {
     and (every c in parts.letters { 'A' <= c <= 'Z' })
     and is_number(parts.whole)
     and are_digits(parts.decimals)
+    and parts.cutters.size <= 3
     and (every cutter in parts.cutters { is_cutter(cutter) })
     and is_year(parts.year)
     and is_volume(parts.volume)

@@ -12,9 +12,6 @@
   If it was one, each position to its right is one too low, with no warning.
 - **Does a carriage return alone end a line?** Here only LF or CR LF does. Labels that only carriage
   returns divide are reported as one unreadable label.
-- **Is there a limit on cutters?** The spec gives none, so two labels that are scanned onto one line
-  with a space or a tab between them, as in `E184 .A1 E99 .C5`, can be read as one. A whole shelf of
-  such labels on one line is then "1 book, 0 unreadable, 0 moves."
 - **Is `V10` at the end of a label a cutter or a volume?** It has a cutter's form, so here it's one,
   and `QA76 .B35 V10` goes before `QA76 .B35 V2` with no warning. Refusing it would refuse real cutters.
 - **Should a line such as `SHELF 3` be refused?** The spec doesn't limit the class letters, so here it's

@@ -9,6 +9,7 @@ pub const blanks = ascii_set(" \t")
 
 const capitals = ascii_set_where(c => c is 'A'..='Z')
 const digits = ascii_set_where(c => c is '0'..='9')
+const max_cutters = 3
 const year_digits = 4
 const absent = -1
 
@@ -69,6 +70,7 @@ pub table Unreadable | message: Str {
   no_class_letters   | "it doesn't start with capital letters"
   no_class_number    | "the class letters have no number"
   bad_cutter         | "a cutter needs one capital letter and then digits"
+  too_many_cutters   | "it has more than three cutters"
   bad_year           | "a year needs four digits"
   bad_volume         | "the volume mark has no number"
   number_too_large   | "a number is too large"
@@ -100,6 +102,7 @@ pub fn parse(label: Str) -> CallNumber fails Unreadable {
   class_whole = read_whole_number(edit scanner) else fail Unreadable.no_class_number
   class_fraction = read_decimals(edit scanner)
   cutters = read_cutters(edit scanner)
+  if cutters.size > max_cutters { fail Unreadable.too_many_cutters }
   year = read_year(edit scanner)
   volume = read_volume(edit scanner)
   if next_part(scanner) is not none { fail Unreadable.extra_text }

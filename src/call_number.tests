@@ -62,6 +62,19 @@ test "parts that are repeated or out of place are unreadable" {
   expect parse(label) fails :extra_text
 }
 
+test "a label has at most three cutters, however they're written" {
+  count = each(0..=6)
+  cutters = each(" .B35", "B35", "\tB35", ". B35").repeat(count)
+  ending = each("", " 2004", " v.2")
+  outcome = tidied("QA76{cutters}{ending}") catch reason { reason.name }
+  expect outcome
+    == if count <= 3 { "QA76{" .B35".repeat(count)}{ending}" } else { "too_many_cutters" }
+}
+
+// Two short labels on one line can't be told from one label.
+expect tidied("E184 .A1 E99 .C5") == "E184 .A1 .E99 .C5"
+expect parse("E184 .A1 E99 .C5 F3") fails :too_many_cutters
+
 test "a whole number has to fit in 64 bits, and a fraction can be any length" {
   label = "Q9223372036854775807.{"1".repeat(40)} .B{"2".repeat(40)} v.9223372036854775807"
   expect tidied(label) == label
@@ -125,11 +138,13 @@ table Whole | value: Int {
   ten       | 10
 }
 
+type SampleCutters = List<(Bool, Decimals)> where it.size <= 3
+
 data Sample {
   letters: Letters,
   whole: Whole,
   decimals: Decimals?,
-  cutters: List<(Bool, Decimals)>,
+  cutters: SampleCutters,
   year: Whole?,
   volume: Whole?,
 }

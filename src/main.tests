@@ -80,6 +80,36 @@ test "a label with three cutters is sorted, and one with four is reported" with 
   })
 }
 
+test "a shelf marker and a barcode are reported, and aren't moved" with scenarios {
+  stdout = """
+    Can't read "SHELF 3" at position 1 (line 1): it has more than three class letters.
+    Can't read "B000123456" at position 4 (line 4): the class number's whole part has more than four digits.
+    5 books, 2 unreadable, 0 moves.
+
+    """
+
+  with_tool(() => {
+    expect run_command("", input: "SHELF 3\nQA9\nQA76\nB000123456\nQA100\n")
+      == CommandResult { exit_code: 1, stdout }
+  })
+}
+
+test "a class has up to three letters and four whole digits, counting zeros" with scenarios {
+  stdout = """
+    Can't read "KFNA1" at position 3 (line 3): it has more than three class letters.
+    Can't read "KFN10000" at position 4 (line 4): the class number's whole part has more than four digits.
+    Can't read "KFN00076" at position 5 (line 5): the class number's whole part has more than four digits.
+    1. Move KFN0076 from position 6 to 1, at the left end.
+    6 books, 3 unreadable, 1 move.
+
+    """
+
+  with_tool(() => {
+    expect run_command("", input: "KFN5999.12345\nKFN9999\nKFNA1\nKFN10000\nKFN00076\nKFN0076\n")
+      == CommandResult { exit_code: 1, stdout }
+  })
+}
+
 test "invalid bytes and control characters are unreadable, and aren't printed" with scenarios {
   stdout = """
     Can't read "A1\u{fffd}" at position 1 (line 1): a part is unknown or out of place.

@@ -58,9 +58,10 @@ pub spec fn volume_text(volume: Volume?) -> [u8] {
 
 pub spec fn is_valid(parts: Spelling) -> Bool {
   is_gap(parts.gap)
-    and parts.letters.size > 0
+    and 1 <= parts.letters.size <= 3
     and (every c in parts.letters { 'A' <= c <= 'Z' })
     and is_number(parts.whole)
+    and parts.whole.digits.size <= 4
     and are_digits(parts.decimals)
     and parts.cutters.size <= 3
     and (every cutter in parts.cutters { is_cutter(cutter) })

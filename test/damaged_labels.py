@@ -9,13 +9,13 @@ from fractions import Fraction
 
 GAP = r"[ \t]*"
 LABEL = re.compile(
-    rf"{GAP}([A-Z]+){GAP}([0-9]+(?:\.[0-9]+)?)((?:{GAP}(?:\.{GAP})?[A-Z][0-9]+){{0,3}})"
+    rf"{GAP}([A-Z]{{1,3}}){GAP}([0-9]{{1,4}}(?:\.[0-9]+)?)((?:{GAP}(?:\.{GAP})?[A-Z][0-9]+){{0,3}})"
     rf"(?:[ \t]+([0-9]{{4}}))?(?:{GAP}v\.{GAP}([0-9]+))?{GAP}"
 )
 
 # Spaces, dots and zeros are the damage that can change what a label means.
 DAMAGE = ["", " ", "\t", ".", "0", "5", "B", "v", "\r", "\f"]
-SAMPLES = ["QA70.05 .B30 C4 2004 v.10", "E184.A1", "Z1 2000", "Z1 v.2", "G1.N4 P2S7"]
+SAMPLES = ["QA70.05 .B30 C4 2004 v.10", "E184.A1", "Z1 2000", "Z1 v.2", "G1.N4 P2S7", "KFN5999"]
 
 
 def value_of(label):

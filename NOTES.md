@@ -14,8 +14,6 @@
   returns divide are reported as one unreadable label.
 - **Is `V10` at the end of a label a cutter or a volume?** It has a cutter's form, so here it's one,
   and `QA76 .B35 V10` goes before `QA76 .B35 V2` with no warning. Refusing it would refuse real cutters.
-- **Should a line such as `SHELF 3` be refused?** The spec doesn't limit the class letters, so here it's
-  a book, and so is a barcode such as `B000123456`. Allowing at most three letters would catch the first.
 - **Is a scan ever a whole collection?** Here it's taken to be a shelf or a few. A million books with
   one in twenty out of place take about 40 seconds.
 
@@ -28,10 +26,13 @@
 5. No move takes a book with an unreadable label, or uses it as a landmark.
 6. Each move tells me exactly which book to take and where to put it, even among identical copies.
 7. The report has each unreadable book once, at its own position and line, and just the planned moves.
+8. A label with more than three class letters, four digits in its class number's whole part or three
+   cutters is unreadable, in the library too. So it's reported, and never moved or used as a landmark.
+9. Every well-formed label within those limits is read.
 
 ## Other rules
 - Numbers that are equal tie, however they're written: `QA076.50 .B350` is a copy of `QA76.5 .B35`.
-- A class number's whole part, or a volume, above 9,223,372,036,854,775,807 makes a label unreadable.
+- A volume above 9,223,372,036,854,775,807 makes a label unreadable.
 - Moves come in the order of their labels, so the book to land after is always in place already.
 - A line is blank if it has only white space of any kind, such as a no-break space or a form feed.
 - A label is printed as it was scanned, but with single spaces, and with U+FFFD in place of invalid

@@ -26,8 +26,8 @@ does, it exits quietly with 141.
 
 | Part | Example | Order |
 |-|-|-|
-| Class letters, in capitals | `QA` | alphabetical |
-| Class number | `76.5` | numerical |
+| One to three class letters, in capitals | `QA` | alphabetical |
+| Class number, with up to four digits before any point, counting leading zeros | `76.5` | numerical |
 | Up to three cutters, with or without a dot | `.B35 C4` | by letter, then as a decimal fraction |
 | An optional year, of four digits | `2004` | numerical |
 | An optional volume | `v.2` | numerical |
@@ -36,6 +36,9 @@ A label goes before any that extends it. Spaces and tabs between parts may be ad
 so may those after a cutter's dot or `v.`, but a year needs one before it. A space inside a number, or
 between a cutter's letter and digits, isn't forgiven. Nor is anything else, such as lower case, or a
 carriage return that isn't part of a line's CR LF ending.
+
+A shelf marker such as `SHELF 3`, or a barcode such as `B000123456`, is reported as unreadable. Like
+any unreadable book, it takes a position.
 
 Several labels on one line, as from a scanner that sends Tab after each, look like one label with many
 cutters. That's only caught if it makes more than three, so `E184 .A1 E99 .C5` is still read as one

@@ -9,6 +9,8 @@ pub const blanks = ascii_set(" \t")
 
 const capitals = ascii_set_where(c => c is 'A'..='Z')
 const digits = ascii_set_where(c => c is '0'..='9')
+const max_class_letters = 3
+const max_class_digits = 4  // In the whole part, as it's written, so leading zeros count.
 const max_cutters = 3
 const year_digits = 4
 const absent = -1
@@ -68,7 +70,9 @@ pub proof fn extension_goes_after(label: Str, more: [u8], longer: Str) {
 // Why a label can't be read.
 pub table Unreadable | message: Str {
   no_class_letters   | "it doesn't start with capital letters"
+  too_many_letters   | "it has more than three class letters"
   no_class_number    | "the class letters have no number"
+  too_many_digits    | "the class number's whole part has more than four digits"
   bad_cutter         | "a cutter needs one capital letter and then digits"
   too_many_cutters   | "it has more than three cutters"
   bad_year           | "a year needs four digits"
@@ -99,7 +103,8 @@ pub fn parse(label: Str) -> CallNumber fails Unreadable {
   var scanner = scan.new(label)
   class_letters: Text = read_run(edit scanner, capitals)
   if class_letters.is_empty() { fail Unreadable.no_class_letters }
-  class_whole = read_whole_number(edit scanner) else fail Unreadable.no_class_number
+  if class_letters.size > max_class_letters { fail Unreadable.too_many_letters }
+  class_whole = read_class_whole(edit scanner)
   class_fraction = read_decimals(edit scanner)
   cutters = read_cutters(edit scanner)
   if cutters.size > max_cutters { fail Unreadable.too_many_cutters }
@@ -140,6 +145,19 @@ spec fn means_cutters(written: [spelling.Cutter], cutters: [Cutter]) -> Bool {
 
 spec fn means_cutter(written: spelling.Cutter, cutter: Cutter) -> Bool {
   Int(cutter.letter) == written.letter and cutter.fraction == written.digits.trim_end_chars("0")
+}
+
+fn read_class_whole(edit scanner: Scanner) -> Int {
+  spec whole = first_number(old scanner.rest)
+  claim succeeds == (spelling.is_number(whole) and whole.digits.size <= max_class_digits)
+  claim if succeeds {
+    result == spelling.value(whole) and scanner.rest == after_number(old scanner.rest)
+  }
+
+  written = read_run(edit scanner, digits)
+  if written.is_empty() { fail Unreadable.no_class_number }
+  if written.size > max_class_digits { fail Unreadable.too_many_digits }
+  whole_number_of(written)
 }
 
 fn read_decimals(edit scanner: Scanner) -> Fraction {
@@ -216,19 +234,9 @@ fn read_volume(edit scanner: Scanner) -> OptionalNumber {
   if not scanner.rest.trim_start_chars(blanks).starts_with("v.") { return absent }
   scanner.skip_while(blanks)
   _ = scanner.eat("v.")
-  read_whole_number(edit scanner) else fail Unreadable.bad_volume
-}
-
-// Returns none if no digit comes next.
-fn read_whole_number(edit scanner: Scanner) -> Int? {
-  spec number = first_number(old scanner.rest)
-  claim (succeeds and result is not none) == spelling.is_number(number)
-  claim if succeeds and result is some(value) {
-    value == spelling.value(number) and scanner.rest == after_number(old scanner.rest)
-  }
-
   written = read_run(edit scanner, digits)
-  if written.is_empty() { none } else { whole_number_of(written) }
+  if written.is_empty() { fail Unreadable.bad_volume }
+  whole_number_of(written)
 }
 
 // Returns the first byte of the next part. The Scanner's own `skip_to_token` and `eat_word` would

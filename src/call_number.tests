@@ -75,10 +75,17 @@ test "a label has at most three cutters, however they're written" {
 expect tidied("E184 .A1 E99 .C5") == "E184 .A1 .E99 .C5"
 expect parse("E184 .A1 E99 .C5 F3") fails :too_many_cutters
 
-test "a whole number has to fit in 64 bits, and a fraction can be any length" {
-  label = "Q9223372036854775807.{"1".repeat(40)} .B{"2".repeat(40)} v.9223372036854775807"
+test "a class has at most three letters, and four digits before its point" {
+  expect_unreadable(:too_many_letters, ["KFNA1", "SHELF 3", " KFNA 76.5 .B35"])
+  expect_unreadable(:too_many_digits, ["KFN10000", "QA00076", "QA 00000.5", "B000123456"])
+  expect_unreadable(:too_many_digits, ["Q9223372036854775807", "Q9223372036854775808"])
+  expect parse("QA0076.50") == parse("QA76.5")
+}
+
+test "a volume has to fit in 64 bits, and a fraction can be any length" {
+  label = "KFN9999.{"1".repeat(40)} .B{"2".repeat(40)} v.9223372036854775807"
   expect tidied(label) == label
-  expect parse(each("Q9223372036854775808", "Q1 v.9223372036854775808")) fails :number_too_large
+  expect parse("Q1 v.9223372036854775808") fails :number_too_large
 }
 
 // Returns what a label says, leaving out the spaces, dots and zeros that can be spelled two ways.

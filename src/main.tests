@@ -124,15 +124,27 @@ test "invalid bytes and control characters are unreadable, and aren't printed" w
   })
 }
 
-test "labels that only carriage returns divide are reported, with those shown" with scenarios {
+test "a carriage return alone ends a line" with scenarios {
   stdout = """
-    Can't read "E184 .A1\u{fffd}E99 .C5\u{fffd}D21 .B3\u{fffd}" at position 1 (line 1): a part is unknown or out of place.
-    1 book, 1 unreadable, 0 moves.
+    1. Move QA100 from position 1 to 3, just after QA76.
+    3 books, 0 unreadable, 1 move.
 
     """
 
   with_tool(() => {
-    expect run_command("", input: "E184 .A1\rE99 .C5\rD21 .B3\r")
+    expect run_command("", input: "QA100\rQA9\rQA76\r") == CommandResult { stdout }
+  })
+}
+
+test "line endings may be mixed, and line numbers count them all" with scenarios {
+  stdout = """
+    Can't read "QA?" at position 3 (line 4): the class letters have no number.
+    3 books, 1 unreadable, 0 moves.
+
+    """
+
+  with_tool(() => {
+    expect run_command("", input: "QA9\r\nQA76\r\r\nQA?\n")
       == CommandResult { exit_code: 1, stdout }
   })
 }

@@ -11,7 +11,7 @@ pub type Scan { books: List<Book> }
 
 // Each line that isn't blank is a book. Invalid bytes become U+FFFD, which no readable label has.
 pub fn Scan.of(contents: [u8]) -> Scan {
-  spec lines = contents.utf8_lossy().lines()
+  spec lines = scan_lines(contents)
 
   // No book is lost, doubled or out of turn, and each has its own line's number, counted from 1.
   claim result.books.map(book => book.line_number - 1) == filled_lines(lines)
@@ -33,6 +33,21 @@ pub fn Scan.of(contents: [u8]) -> Scan {
   }
 
   Scan { books }
+}
+
+// A byte order mark at the start of a scan isn't part of its first line.
+spec fn scan_lines(contents: [u8]) -> [Str] {
+  lines_of(contents.utf8_lossy().trim_prefix("\u{feff}"))
+}
+
+// A line ends at LF, at CR LF, which is one ending, or at any other CR. The last needs no ending.
+spec fn lines_of(text: Str) -> [Str] {
+  decreases text.size
+
+  if text.is_empty() { return [] }
+  end = text.bytes.find_where(c => c is '\n' | '\r') else return [text]
+  ending_size = if text[end..].starts_with("\r\n") { 2 } else { 1 }
+  [text[..end]] + lines_of(text[end + ending_size..])
 }
 
 // The indexes of the lines that aren't blank.

@@ -10,8 +10,6 @@
   them no order, so they are unreadable.
 - **Is a blank line a book whose label didn't scan?** Here it isn't a book, and takes no position.
   If it was one, each position to its right is one too low, with no warning.
-- **Does a carriage return alone end a line?** Here only LF or CR LF does. Labels that only carriage
-  returns divide are reported as one unreadable label.
 - **Is `V10` at the end of a label a cutter or a volume?** It has a cutter's form, so here it's one,
   and `QA76 .B35 V10` goes before `QA76 .B35 V2` with no warning. Refusing it would refuse real cutters.
 - **Is a scan ever a whole collection?** Here it's taken to be a shelf or a few. A million books with
@@ -29,6 +27,7 @@
 8. A label with more than three class letters, four digits in its class number's whole part or three
    cutters is unreadable, in the library too. So it's reported, and never moved or used as a landmark.
 9. Every well-formed label within those limits is read.
+10. A scan gives the same report and exit code whether all its lines end in LF, in CR LF or in CR.
 
 ## Other rules
 - Numbers that are equal tie, however they're written: `QA076.50 .B350` is a copy of `QA76.5 .B35`.

@@ -6,7 +6,8 @@ scanned shelf in order.
 ## The command
 
 Build it with `stet release -o out/shelf-order`. Give it a file, or standard input, with one label on
-each line, from left to right.
+each line, from left to right. A line ends at LF, at CR LF, which is one ending, or at any other CR. They
+may be mixed in one scan, and line numbers count them all.
 
     $ printf 'QA76.5 .B4\nQA9\nQA76.5 .B3?\nQA76.5.B35 2004 v.2\nQA100\nP35\n' | out/shelf-order
     Can't read "QA76.5 .B3?" at position 3 (line 3): a part is unknown or out of place.
@@ -35,7 +36,7 @@ does, it exits quietly with 141.
 A label goes before any that extends it. Spaces and tabs between parts may be added or left out, and
 so may those after a cutter's dot or `v.`, but a year needs one before it. A space inside a number, or
 between a cutter's letter and digits, isn't forgiven. Nor is anything else, such as lower case, or a
-carriage return that isn't part of a line's CR LF ending.
+CR in a label that's given to the library.
 
 A shelf marker such as `SHELF 3`, or a barcode such as `B000123456`, is reported as unreadable. Like
 any unreadable book, it takes a position.
@@ -101,6 +102,7 @@ three cutters.
 
 **The command.** For any bytes that it reads, it's proved that:
 
+- Lines end at LF, CR LF or any other CR, and nowhere else.
 - Each line that isn't blank is one book, in the order of the lines, and is read by `parse`.
 - It prints a line for each unreadable book, with its own position, line number and reason, then each
   planned move in turn, then the totals, and nothing else.
@@ -120,5 +122,6 @@ These are only tested:
   that `parse` reads a printed `CallNumber` back.
 - That the report's words can be followed. A test follows them on generated scans, and a script on a
   shelf of 50,000 books.
+- That changing a scan's line endings changes none of its books, even beside invalid bytes.
 - That the right file is read, from its first line.
 - `--help`, and what happens when a scan can't be opened or the output is lost.

@@ -35,6 +35,7 @@ test "only a space or a tab is forgiven, in each place that may have one" {
   }
 }
 
+expect parse("QA9\rQA76") fails :extra_text
 expect parse("E184 .A1\rE99 .C5\rD21 .B3\r") fails :extra_text
 
 expect tidied("QA076.50 .B350 v.02") == "QA76.5 .B35 v.2"

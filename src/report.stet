@@ -1,4 +1,6 @@
 // Reads the lines of a scan, and words the moves for a librarian, who counts from 1.
+part proofs/lines
+
 import ./call_number { CallNumber, Unreadable }
 import ./shelf { Move }
 
@@ -21,7 +23,10 @@ pub fn Scan.of(contents: [u8]) -> Scan {
     book == Book.of(book.line_number, lines[book.line_number - 1])
   }
 
-  text = contents.utf8_lossy()
+  // `Str.lines` doesn't end a line at a CR alone.
+  text = contents.utf8_lossy().replace("\r\n", "\n").replace("\r", "\n")
+  proof lf_keeps_scan_lines(contents, text)
+
   var books = List<Book>()
   for at, line in text.lines() {
     invariant books.map(book => book.line_number - 1) == filled_lines(lines[..at])
@@ -37,7 +42,8 @@ pub fn Scan.of(contents: [u8]) -> Scan {
 
 // A byte order mark at the start of a scan isn't part of its first line.
 spec fn scan_lines(contents: [u8]) -> [Str] {
-  lines_of(contents.utf8_lossy().trim_prefix("\u{feff}"))
+  text = contents.utf8_lossy()
+  lines_of(text.strip_prefix("\u{feff}") else text)
 }
 
 // A line ends at LF, at CR LF, which is one ending, or at any other CR. The last needs no ending.
@@ -54,7 +60,8 @@ spec fn lines_of(text: Str) -> [Str] {
 spec fn filled_lines(lines: [Str]) -> [Int] {
   last = lines.last() else return []
   earlier = filled_lines(lines[..lines.size - 1])
-  if last.is_blank() { earlier } else { earlier + [lines.size - 1] }
+  is_blank = every c in utf8_chars(last) { is_blank_char(c) }
+  if is_blank { earlier } else { earlier + [lines.size - 1] }
 }
 
 fn Book.of(line_number: Int, line: Str) -> Book {

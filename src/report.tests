@@ -1,14 +1,14 @@
 // A line of a scan, and how it's printed. Readable labels sort by `rank`, and the others have 0.
-table Line    | scanned: Str  | printed: Str      | rank: Int {
-  empty       | ""            | ""                | 0
-  spaces      | " \t"         | ""                | 0
-  smudged     | " QA9  .B?"   | "QA9 .B?"         | 0
-  two_labels  | "QA9\rQA76"   | "QA9\u{fffd}QA76" | 0
-  first       | "QA9"         | "QA9"             | 1
-  second      | "QA76\t.B35 " | "QA76 .B35"       | 2
-  second_copy | "QA76.B350"   | "QA76.B350"       | 2
-  third       | "QA76 .B4\r"  | "QA76 .B4"        | 3
-  fourth      | "QA100"       | "QA100"           | 4
+table Line    | scanned: Str   | printed: Str      | rank: Int {
+  empty       | ""             | ""                | 0
+  spaces      | " \t"          | ""                | 0
+  smudged     | " QA9  .B?"    | "QA9 .B?"         | 0
+  two_labels  | "QA9\u{c}QA76" | "QA9\u{fffd}QA76" | 0
+  first       | "QA9"          | "QA9"             | 1
+  second      | "QA76\t.B35 "  | "QA76 .B35"       | 2
+  second_copy | "QA76.B350"    | "QA76.B350"       | 2
+  third       | "QA76 .B4\r"   | "QA76 .B4"        | 3
+  fourth      | "QA100"        | "QA100"           | 4
 }
 
 // Returns the number that comes just after `words`.
@@ -93,7 +93,7 @@ test "each character of a refused label is shown, as itself if it's visible ASCI
 ) {
   var scanned = "?", expected = "?"
   for c in chars {
-    if c is ' ' | '\t' | '\n' { continue }  // These divide words and books.
+    if c is ' ' | '\t' | '\n' | '\r' { continue }  // These divide words and books.
     scanned.add("{c}B35 ")
     expected.add(if c is '!'..='~' { "{c}B35 " } else { "\u{fffd}B35 " })
   }

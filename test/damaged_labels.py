@@ -46,8 +46,13 @@ def run(labels):
     return result.returncode, result.stdout.decode()
 
 
+def reported_lines(report):
+    return {int(line) for line in re.findall(r"^Can't read .* \(line ([0-9]+)\): ", report, re.MULTILINE)}
+
+
 short = {"A" + "".join(rest) for size in range(7) for rest in itertools.product(" .05Bv", repeat=size)}
-labels = sorted(damaged(damaged(SAMPLES)) | short)
+scanned = sorted(damaged(damaged(SAMPLES)) | short)
+labels = [label for label in scanned if "\r" not in label]
 values = {label: value_of(label) for label in labels}
 readable = sorted((label for label in labels if values[label]), key=values.get)
 unreadable = [label for label in labels if not values[label]]
@@ -65,6 +70,14 @@ assert summary == f"{len(distinct):,} books, 0 unreadable, {len(distinct) - 1:,}
 
 # All the others are reported.
 code, report = run(unreadable)
-reported = {int(line) for line in re.findall(r"^Can't read .* \(line ([0-9]+)\): ", report, re.MULTILINE)}
+reported = reported_lines(report)
 guessed = [label for line, label in enumerate(unreadable, 1) if line not in reported]
 assert (code, guessed) == (1, []), (code, guessed[:10])
+
+# A stray CR cuts a label into lines, and each is judged by itself.
+cut = [label for label in scanned if "\r" in label]
+pieces = [piece for label in cut for piece in label.split("\r")]
+expected = {line for line, piece in enumerate(pieces, 1) if piece.strip() and not value_of(piece)}
+code, report = run(cut)
+misjudged = [pieces[line - 1] for line in sorted(reported_lines(report) ^ expected)]
+assert (code, misjudged) == (1, []), (code, misjudged[:10])

@@ -97,7 +97,6 @@ pub fn parse(label: Str) -> CallNumber fails Unreadable {
   claim never panics
   claim terminates
 
-  spec cut = split(label)
   proof split_is_the_only_way(label)
 
   var scanner = scan.new(label)
@@ -113,10 +112,7 @@ pub fn parse(label: Str) -> CallNumber fails Unreadable {
   if next_part(scanner) is not none { fail Unreadable.extra_text }
 
   number = CallNumber { class_letters, class_whole, class_fraction, cutters, year, volume }
-  prove spelling.is_valid(cut)
   proof split_loses_nothing(label)
-  prove means(cut, number)
-  prove spelling.spells(cut, label)
   number
 }
 

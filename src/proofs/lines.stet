@@ -21,7 +21,7 @@ proof fn lf_keeps_byte_order_mark(text: [u8]) {
   claim past_mark(with_lf(text)) == with_lf(past_mark(text))
 
   if text.size > 0 { with_lf_by_first(text) }
-  if text.size > 1 { with_lf_by_first(text[1..]) }
+  if text.size > 1 { with_lf_by_first(text[1..]) }  // The mark has three bytes.
   if text.size > 2 { with_lf_by_first(text[2..]) }
 }
 
@@ -36,9 +36,7 @@ proof fn lf_keeps_lines(text: Str) {
     rest = text[end + ending_size..]
     with_lf_by_first(text[end..])
     lf_keeps_lines(rest)
-    prove with_lf(text) == text[..end] + ['\n'] + with_lf(rest)
     prove with_lf(text).find_or_end('\n') == end
-    prove with_lf(text)[end + 1..] == with_lf(rest)
   }
 }
 
@@ -61,7 +59,7 @@ proof fn with_lf_by_first(text: [u8]) {
   claim with_lf(text) == [first] + with_lf(rest)
 
   replace_by_first(text, "\r\n", "\n")
-  replace_by_first(text.replace("\r\n", "\n"), "\r", "\n")
+  replace_by_first(text.replace("\r\n", "\n"), "\r", "\n")  // Once for each `replace`.
 }
 
 proof fn replace_by_first(text: [u8], part: [u8], by: [u8]) {

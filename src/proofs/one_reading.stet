@@ -111,8 +111,6 @@ proof fn cutter_reads_back(cutter: spelling.Cutter, rest: [u8]) {
     prove text == cutter.gap + dotted
     run_reads_back(cutter.gap, dotted, blanks)
     run_reads_back(gap, lettered, blanks)
-  } else {
-    run_reads_back(cutter.gap, lettered, blanks)
   }
 }
 

@@ -37,7 +37,6 @@ proof fn more_parts_go_after(parts: Spelling, more: [u8]) {
   prove not spelling.is_gap(rest)
   split_keeps_parts(parts, more)
   more_cutters_go_after(parts.cutters, first_cutters(rest))
-  more_cutters_go_after(parts.cutters, [])
 }
 
 proof fn more_cutters_go_after(cutters: [spelling.Cutter], more: [spelling.Cutter]) {

@@ -109,6 +109,8 @@ proof fn untouched_books_keep_order(size: Int, moves: [Move], left: Int, right: 
       // Taking out a third book and putting it back shifts these two, but not past each other.
       place_after_removing(books, last.from, left)
       place_after_removing(books, last.from, right)
+
+      // Where the left one stands once the third is back.
       place_after_inserting(books.without(last.from), last.to, books[last.from], left)
 
       // The same goes for the other one.

@@ -1,19 +1,7 @@
 # Notes
 
 ## Open questions about the spec
-- **Which goes first when two labels have different kinds of part in the same place?** The spec only
-  covers a label that extends another. Here a missing part goes first, so the order is
-  `QA76 v.2`, `QA76 2004`, `QA76 .B35`.
-- **How many digits has a year?** Here it has four. Otherwise a stray space, as in `QA76 .B3 5`,
-  would be read as the year 5, which is a guess.
-- **Should real labels with other parts be read,** such as `2004b`, `c.2` or `pt.1`? The spec gives
-  them no order, so they are unreadable.
-- **Is a blank line a book whose label didn't scan?** Here it isn't a book, and takes no position.
-  If it was one, each position to its right is one too low, with no warning.
-- **Is `V10` at the end of a label a cutter or a volume?** It has a cutter's form, so here it's one,
-  and `QA76 .B35 V10` goes before `QA76 .B35 V2` with no warning. Refusing it would refuse real cutters.
-- **Is a scan ever a whole collection?** Here it's taken to be a shelf or a few. A million books with
-  one in twenty out of place take about 40 seconds.
+None.
 
 ## Rules that must always hold
 1. If I follow the moves in order, the books with readable labels end up sorted, and none is lost.
@@ -30,9 +18,13 @@
 10. A scan gives the same report and exit code whether all its lines end in LF, in CR LF or in CR.
 
 ## Other rules
+- A missing part goes first, so the order is `QA76 v.2`, `QA76 2004`, `QA76 .B35`.
+- Other parts, such as `2004b`, `c.2` and `pt.1`, make a label unreadable.
+- A label with several faults may be given any reason that's true of it.
 - Numbers that are equal tie, however they're written: `QA076.50 .B350` is a copy of `QA76.5 .B35`.
 - A volume above 9,223,372,036,854,775,807 makes a label unreadable.
 - Moves come in the order of their labels, so the book to land after is always in place already.
 - A line is blank if it has only white space of any kind, such as a no-break space or a form feed.
+  It isn't a book, and takes no position.
 - A label is printed as it was scanned, but with single spaces, and with U+FFFD in place of invalid
   bytes and of each character that isn't visible ASCII, such as a no-break space or a Cyrillic letter.

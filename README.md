@@ -6,8 +6,8 @@ scanned shelf in order.
 ## The command
 
 Build it with `stet release -o out/shelf-order`. Give it a file, or standard input, with one label on
-each line, from left to right. A line ends at LF, at CR LF, which is one ending, or at any other CR. They
-may be mixed in one scan, and line numbers count them all.
+each line, from left to right. A line ends at LF, at CR LF, which is one ending, or at any other CR.
+They may be mixed in one scan, and line numbers count them all.
 
     $ printf 'QA76.5 .B4\nQA9\nQA76.5 .B3?\nQA76.5.B35 2004 v.2\nQA100\nP35\n' | out/shelf-order
     Can't read "QA76.5 .B3?" at position 3 (line 3): a part is unknown or out of place.
@@ -41,9 +41,9 @@ CR in a label that's given to the library.
 A shelf marker such as `SHELF 3`, or a barcode such as `B000123456`, is reported as unreadable. Like
 any unreadable book, it takes a position.
 
-Several labels on one line, as from a scanner that sends Tab after each, look like one label with many
-cutters. That's only caught if it makes more than three, so `E184 .A1 E99 .C5` is still read as one
-label.
+Several labels on one line, as from a scanner that sends Tab after each, can look like one label with
+many cutters. The line is reported if that makes more than three. But `E184 .A1 E99 .C5` makes just
+three, so it's still read as one label.
 
 ## The library
 
@@ -82,7 +82,8 @@ minute.
 **Labels.** src/spelling.stet says, apart from the parser, what a well-formed label is and how two of
 them sort. For any text, it's proved that:
 
-- `call_number.parse` reads it if it's well formed, and otherwise refuses it.
+- `call_number.parse` reads it if it's well formed, and otherwise refuses it. So it refuses a label
+  that's over the limit on class letters, whole digits or cutters.
 - What's read is the value of each part as it's written, and there's no other way to cut the text into
   well-formed parts.
 - `<`, `<=` and `==` on labels that were read give the order in src/spelling.stet.

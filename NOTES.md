@@ -1,13 +1,15 @@
 # Notes
 
 ## Open questions about the spec
-None.
+- Is `QA76 suppl. 1990` supplement number 1990, or a mark before the year, which is unreadable? Spaces
+  after a mark's dot are forgiven, so it's read as number 1990, just as `QA76 v. 1990` is a volume.
 
 ## Rules that must always hold
 1. If I follow the moves in order, the books with readable labels end up sorted, and none is lost.
 2. Nobody could sort the shelf in fewer moves. So I never swap copies with identical labels.
-3. Labels compare as the spec says: letters alphabetically, the class number, year and volume as
-   numbers, cutters as decimal fractions, and a label before any that extends it.
+3. Labels compare part by part: class and work letters alphabetically, the class number, year and copy
+   number as numbers, cutters as decimal fractions, marks in turn as they're written, and a label
+   before any that extends it with more parts.
 4. A label that can't be read is reported, and never guessed at.
 5. No move takes a book with an unreadable label, or uses it as a landmark.
 6. Each move tells me exactly which book to take and where to put it, even among identical copies.
@@ -16,13 +18,18 @@ None.
    cutters is unreadable, in the library too. So it's reported, and never moved or used as a landmark.
 9. Every well-formed label within those limits is read.
 10. A scan gives the same report and exit code whether all its lines end in LF, in CR LF or in CR.
+11. A label with no work letter or copy number, and no mark but a plain `v.`, is read and sorts among
+    its like just as it did before those were added.
+12. With `--ignore-copy-numbers`, labels that differ only in a copy number are copies, so I never move
+    a book because of one. The moves have the same positions as for the scan with its copy numbers left
+    off, and the same labels are unreadable. The other rules hold with the option too.
 
 ## Other rules
-- A missing part goes first, so the order is `QA76 v.2`, `QA76 2004`, `QA76 .B35`.
-- Other parts, such as `2004b`, `c.2` and `pt.1`, make a label unreadable.
-- A label with several faults may be given any reason that's true of it.
+- A missing part goes first, so the order is `QA76 c.2`, `QA76 v.2`, `QA76 2004`, `QA76 .B35`.
+- A label with several faults may be given any reason that's true of it. A repeated mark and a range
+  that doesn't rise each have a reason of their own.
 - Numbers that are equal tie, however they're written: `QA076.50 .B350` is a copy of `QA76.5 .B35`.
-- A volume above 9,223,372,036,854,775,807 makes a label unreadable.
+- A number above 9,223,372,036,854,775,807 in a mark or a copy number makes a label unreadable.
 - Moves come in the order of their labels, so the book to land after is always in place already.
 - A line is blank if it has only white space of any kind, such as a no-break space or a form feed.
   It isn't a book, and takes no position.

@@ -8,6 +8,7 @@ import ./spelling { Spelling }
 pub const blanks = ascii_set(" \t")
 
 const capitals = ascii_set_where(c => c is 'A'..='Z')
+const lower_case = ascii_set_where(c => c is 'a'..='z')
 const digits = ascii_set_where(c => c is '0'..='9')
 const max_class_letters = 3
 const max_class_digits = 4  // In the whole part, as it's written, so leading zeros count.
@@ -15,7 +16,7 @@ const max_cutters = 3
 const year_digits = 4
 const absent = -1
 
-// A year or a volume, or else `absent`, which goes before any of them.
+// A whole number that a label may have, or else `absent`, which goes before any of them.
 type OptionalNumber = Int where it >= absent
 
 // The digits after a decimal point. Without trailing zeros, they compare as text just as they do
@@ -35,6 +36,7 @@ pub type CallNumber {
   cutters: List<Cutter>,
   year: OptionalNumber,
   volume: OptionalNumber,
+  copy_number: OptionalNumber,
 }
 
 CallNumber is Ordered
@@ -77,6 +79,7 @@ pub table Unreadable | message: Str {
   too_many_cutters   | "it has more than three cutters"
   bad_year           | "a year needs four digits"
   bad_volume         | "the volume mark has no number"
+  bad_copy_number    | "the copy number is missing"
   number_too_large   | "a number is too large"
   extra_text         | "a part is unknown or out of place"
 }
@@ -109,9 +112,19 @@ pub fn parse(label: Str) -> CallNumber fails Unreadable {
   if cutters.size > max_cutters { fail Unreadable.too_many_cutters }
   year = read_year(edit scanner)
   volume = read_volume(edit scanner)
+  copy_number = read_copy_number(edit scanner)
   if next_part(scanner) is not none { fail Unreadable.extra_text }
 
-  number = CallNumber { class_letters, class_whole, class_fraction, cutters, year, volume }
+  number = CallNumber {
+    class_letters,
+    class_whole,
+    class_fraction,
+    cutters,
+    year,
+    volume,
+    copy_number,
+  }
+
   proof split_loses_nothing(label)
   number
 }
@@ -122,12 +135,13 @@ pub spec fn means(parts: Spelling, number: CallNumber) -> Bool {
     and number.class_whole == spelling.value(parts.whole)
     and number.class_fraction == parts.decimals.trim_end_chars("0")
     and means_cutters(parts.cutters, number.cutters)
-    and means_year(parts.year, number.year)
+    and means_number(parts.year, number.year)
     and means_volume(parts.volume, number.volume)
+    and means_number(parts.copy_number?.number, number.copy_number)
 }
 
-spec fn means_year(written: spelling.Number?, year: Int) -> Bool {
-  year == if written is some(number) { spelling.value(number) } else { absent }
+spec fn means_number(written: spelling.Number?, value: Int) -> Bool {
+  value == if written is some(number) { spelling.value(number) } else { absent }
 }
 
 spec fn means_volume(written: spelling.Volume?, volume: Int) -> Bool {
@@ -211,7 +225,7 @@ fn read_year(edit scanner: Scanner) -> OptionalNumber {
   spec year = first_year(old scanner.rest)
   claim succeeds == spelling.is_year(year)
   claim if succeeds {
-    means_year(year, result) and scanner.rest == after_year(old scanner.rest)
+    means_number(year, result) and scanner.rest == after_year(old scanner.rest)
   }
 
   if next_part(scanner) is not some('0'..='9') { return absent }
@@ -233,6 +247,35 @@ fn read_volume(edit scanner: Scanner) -> OptionalNumber {
   written = read_run(edit scanner, digits)
   if written.is_empty() { fail Unreadable.bad_volume }
   whole_number_of(written)
+}
+
+fn read_copy_number(edit scanner: Scanner) -> OptionalNumber {
+  spec copy_number = first_copy_number(old scanner.rest)
+  claim succeeds == spelling.is_copy_number(copy_number)
+  claim if succeeds {
+    means_number(copy_number?.number, result)
+      and scanner.rest == after_copy_number(old scanner.rest)
+  }
+
+  if next_abbreviation(scanner) != "c" { return absent }
+  _ = read_abbreviation(edit scanner)
+  written = read_run(edit scanner, digits)
+  if written.is_empty() { fail Unreadable.bad_copy_number }
+  whole_number_of(written)
+}
+
+// Reads a lower-case word and its dot, and returns the word, or "" if there's no dot.
+fn read_abbreviation(edit scanner: Scanner) -> Str {
+  claim result == first_abbreviation(old scanner.rest).word
+  claim scanner.rest == after_abbreviation(old scanner.rest)
+
+  word = read_run(edit scanner, lower_case)
+  if scanner.eat(".") { word } else { "" }
+}
+
+fn next_abbreviation(scanner: Scanner) -> Str {
+  var ahead = scanner
+  read_abbreviation(edit ahead)
 }
 
 // Returns the first byte of the next part. The Scanner's own `skip_to_token` and `eat_word` would
@@ -264,6 +307,7 @@ CallNumber is Shown {
 
     if @year != absent { label.add(" {@year.zero_pad(year_digits)}") }
     if @volume != absent { label.add(" v.{@volume}") }
+    if @copy_number != absent { label.add(" c.{@copy_number}") }
     label
   }
 }

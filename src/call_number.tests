@@ -1,13 +1,14 @@
 fn tidied(label: Str) -> Text { "{parse(label)}" }
 
 test "every part of a label is read" {
-  expect parse("QA76.5 .B35 2004 v.2") == CallNumber {
+  expect parse("QA76.5 .B35 2004 v.2 c.3") == CallNumber {
     class_letters: "QA",
     class_whole: 76,
     class_fraction: "5",
     cutters: [Cutter { letter: 'B', fraction: "35" }],
     year: 2004,
     volume: 2,
+    copy_number: 3,
   }
 }
 
@@ -55,12 +56,24 @@ test "a label that would need a guess is unreadable" {
   expect_unreadable(:bad_cutter, ["QA76 .B", "QA76 .B 2004", "QA76 .BC3", "QA76 .b3", "QA76 V.2"])
   expect_unreadable(:bad_year, ["QA7 6", "QA76 .B3 5", "QA76 204", "QA76 20 04", "QA76 20044"])
   expect_unreadable(:bad_volume, ["QA76 v.", "QA76 v.II", "QA76 v.-1"])
-  expect_unreadable(:extra_text, ["QA76 2004b", "QA76 c.2", "QA76 v2", "QA76 .B3?", "QA76,5"])
+  expect_unreadable(:extra_text, ["QA76 2004b", "QA76 c2", "QA76 v2", "QA76 .B3?", "QA76,5"])
 }
 
 test "parts that are repeated or out of place are unreadable" {
   label = each("QA76 2004 .B35", "QA76 v.2 2004", "QA76 2004 2005", "QA76 v.1 v.2", "QA76 v.1 2")
   expect parse(label) fails :extra_text
+}
+
+test "a copy number is a plain whole number that ends the label" {
+  for label in ["QA76 1990c.2", "QA76 1990 c.2", "QA76 1990\tc. \t02 "] {
+    expect tidied(label) == "QA76 1990 c.2"
+  }
+
+  expect tidied("QA76v.1c.9223372036854775807") == "QA76 v.1 c.9223372036854775807"
+  expect_unreadable(:number_too_large, ["QA76 c.9223372036854775808"])
+  expect_unreadable(:bad_copy_number, ["QA76 c.", "QA76 c.A", "QA76 c.-1"])
+  expect_unreadable(:extra_text, ["QA76 c.2A", "QA76 c.1-2", "QA76 c.1 c.2", "QA76 c .2"])
+  expect_unreadable(:extra_text, ["QA76 c.2 v.1", "QA76 c.2 1990", "QA76 cop.2", "QA76 v.1 C.2"])
 }
 
 test "a label has at most three cutters, however they're written" {
@@ -107,10 +120,11 @@ test "a damaged label is either unreadable, or read with nothing added or droppe
 }
 
 const shelving_order: List<Text> = [
-  "P999", "Q9", "Q76", "QA9", "QA76", "QA76 v.0", "QA76 v.2", "QA76 v.10", "QA76 0000", "QA76 1999",
-  "QA76 1999 v.9", "QA76 2004", "QA76 .A9", "QA76 .B0", "QA76 .B05", "QA76 .B3", "QA76 .B35",
-  "QA76 .B35 v.3", "QA76 .B35 2004", "QA76 .B35 2004 v.2", "QA76 .B35 .A1", "QA76 .B351",
-  "QA76 .B4", "QA76.05", "QA76.45", "QA76.5", "QA76.5 .A1", "QA100", "QAA1", "QB1",
+  "P999", "Q9", "Q76", "QA9", "QA76", "QA76 c.0", "QA76 c.2", "QA76 c.10", "QA76 v.0", "QA76 v.2",
+  "QA76 v.2 c.1", "QA76 v.10", "QA76 0000", "QA76 1999", "QA76 1999 v.9", "QA76 2004", "QA76 .A9",
+  "QA76 .B0", "QA76 .B05", "QA76 .B3", "QA76 .B35", "QA76 .B35 v.3", "QA76 .B35 2004",
+  "QA76 .B35 2004 v.2", "QA76 .B35 .A1", "QA76 .B351", "QA76 .B4", "QA76.05", "QA76.45", "QA76.5",
+  "QA76.5 .A1", "QA100", "QAA1", "QB1",
 ]
 
 test "labels compare in shelving order" {
@@ -155,6 +169,7 @@ data Sample {
   cutters: SampleCutters,
   year: Whole?,
   volume: Whole?,
+  copy_number: Whole?,
 }
 
 // Each part as it's written, and as its kind and value. The kinds are in the order of NOTES.md.
@@ -169,6 +184,7 @@ fn Sample.parts(self) -> List<(Text, [Int; 3])> {
 
   if @year is some(year) { parts.push(("{1990 + year.value}", [2, year.value, 0])) }
   if @volume is some(volume) { parts.push(("v.{volume.value}", [1, volume.value, 0])) }
+  if @copy_number is some(number) { parts.push(("c.{number.value}", [0, number.value, 0])) }
   parts
 }
 
@@ -182,7 +198,9 @@ fn expect_order_of_model(a: [(Text, [Int; 3])], b: [(Text, [Int; 3])]) {
 test "labels compare as their parts' values do" (a: Sample, b: Sample) {
   same_class = Sample { ..b, letters: a.letters, whole: a.whole, decimals: a.decimals }
   same_cutters = Sample { ..same_class, cutters: a.cutters }
-  for other in [b, same_class, same_cutters, Sample { ..a, volume: b.volume }] {
+  same_volume = Sample { ..a, copy_number: b.copy_number }
+  same_year = Sample { ..same_volume, volume: b.volume }
+  for other in [b, same_class, same_cutters, same_year, same_volume] {
     expect_order_of_model(a.parts(), other.parts())
   }
 }

@@ -110,6 +110,21 @@ test "a class has up to three letters and four whole digits, counting zeros" wit
   })
 }
 
+const numbered_copies = "QA76 c.10\nQA76\nQA76 c.2\nQA76 c.3\nQA76 v.1\nQA100\nQA9 c.2\n"
+
+test "copies are put in the order of their numbers" with scenarios {
+  stdout = """
+    1. Move QA9 c.2 from position 7 to 1, at the left end.
+    2. Move QA76 c.10 from position 2 to 5, just after QA76 c.3.
+    7 books, 0 unreadable, 2 moves.
+
+    """
+
+  with_tool(() => {
+    expect run_command("", input: numbered_copies) == CommandResult { stdout }
+  })
+}
+
 test "invalid bytes and control characters are unreadable, and aren't printed" with scenarios {
   stdout = """
     Can't read "A1\u{fffd}" at position 1 (line 1): a part is unknown or out of place.

@@ -10,12 +10,17 @@ pub spec data Spelling {
   cutters: [Cutter],
   year: Number?,
   volume: Volume?,
+  copy_number: CopyNumber?,
   last_gap: [u8],
 }
 
 pub spec data Number { gap: [u8], digits: [u8] }
 pub spec data Cutter { gap: [u8], gap_after_dot: [u8]?, letter: u8, digits: [u8] }
 pub spec data Volume { gap: [u8], number: Number }
+pub spec data CopyNumber { name: Abbreviation, number: Number }
+
+// A word that's followed by a dot.
+pub spec data Abbreviation { gap: [u8], word: [u8] }
 
 // True if these are the label's parts, with nothing added or left over, and each is well formed.
 pub spec fn spells(parts: Spelling, label: [u8]) -> Bool {
@@ -30,6 +35,7 @@ pub spec fn text(parts: Spelling) -> [u8] {
     + cutters_text(parts.cutters)
     + year_text(parts.year)
     + volume_text(parts.volume)
+    + copy_number_text(parts.copy_number)
     + parts.last_gap
 }
 
@@ -56,6 +62,16 @@ pub spec fn volume_text(volume: Volume?) -> [u8] {
   if volume is some(mark) { mark.gap + ['v', '.'] + number_text(mark.number) } else { [] }
 }
 
+pub spec fn copy_number_text(copy_number: CopyNumber?) -> [u8] {
+  if copy_number is some(part) {
+    abbreviation_text(part.name) + number_text(part.number)
+  } else {
+    []
+  }
+}
+
+pub spec fn abbreviation_text(name: Abbreviation) -> [u8] { name.gap + name.word + ['.'] }
+
 pub spec fn is_valid(parts: Spelling) -> Bool {
   is_gap(parts.gap)
     and 1 <= parts.letters.size <= 3
@@ -67,6 +83,7 @@ pub spec fn is_valid(parts: Spelling) -> Bool {
     and (every cutter in parts.cutters { is_cutter(cutter) })
     and is_year(parts.year)
     and is_volume(parts.volume)
+    and is_copy_number(parts.copy_number)
     and is_gap(parts.last_gap)
 }
 
@@ -95,6 +112,11 @@ pub spec fn is_volume(volume: Volume?) -> Bool {
   volume is not some(mark) or (is_gap(mark.gap) and is_number(mark.number))
 }
 
+pub spec fn is_copy_number(copy_number: CopyNumber?) -> Bool {
+  copy_number is not some(part)
+    or (is_gap(part.name.gap) and part.name.word == "c" and is_number(part.number))
+}
+
 pub spec fn is_gap(bytes: [u8]) -> Bool {
   every c in bytes { c == ' ' or c == '\t' }
 }
@@ -119,7 +141,9 @@ pub spec fn compare(a: Spelling, b: Spelling) -> Int {
   if by_cutters != 0 { return by_cutters }
   by_year = compare_if_present(a.year, b.year)
   if by_year != 0 { return by_year }
-  compare_if_present(a.volume?.number, b.volume?.number)
+  by_volume = compare_if_present(a.volume?.number, b.volume?.number)
+  if by_volume != 0 { return by_volume }
+  compare_if_present(a.copy_number?.number, b.copy_number?.number)
 }
 
 // Compares the fractions 0.a and 0.b, over a common denominator.

@@ -10,12 +10,16 @@ from fractions import Fraction
 GAP = r"[ \t]*"
 LABEL = re.compile(
     rf"{GAP}([A-Z]{{1,3}}){GAP}([0-9]{{1,4}}(?:\.[0-9]+)?)((?:{GAP}(?:\.{GAP})?[A-Z][0-9]+){{0,3}})"
-    rf"(?:[ \t]+([0-9]{{4}}))?(?:{GAP}v\.{GAP}([0-9]+))?{GAP}"
+    rf"(?:[ \t]+([0-9]{{4}}))?(?:{GAP}v\.{GAP}([0-9]+))?(?:{GAP}c\.{GAP}([0-9]+))?{GAP}"
 )
 
 # Spaces, dots and zeros are the damage that can change what a label means.
 DAMAGE = ["", " ", "\t", ".", "0", "5", "B", "v", "\r", "\f"]
-SAMPLES = ["QA70.05 .B30 C4 2004 v.10", "E184.A1", "Z1 2000", "Z1 v.2", "G1.N4 P2S7", "KFN5999"]
+SAMPLES = ["QA70.05 .B30 C4 2004 v.10", "E184.A1", "Z1 2000", "Z1 v.2", "Z1 c.2", "G1.N4 P2S7", "KFN5999"]
+
+
+def optional(digits):
+    return [int(digits)] if digits else []
 
 
 def value_of(label):
@@ -23,9 +27,9 @@ def value_of(label):
     match = LABEL.fullmatch(label)
     if not match:
         return None
-    letters, number, cutters, year, volume = match.groups()
+    letters, number, cutters, year, volume, copy = match.groups()
     cutters = [(letter, Fraction("0." + digits)) for letter, digits in re.findall(r"([A-Z])([0-9]+)", cutters)]
-    return letters, Fraction(number), cutters, [int(year)] if year else [], [int(volume)] if volume else []
+    return letters, Fraction(number), cutters, optional(year), optional(volume), optional(copy)
 
 
 def damaged(labels):

@@ -89,12 +89,45 @@ spec fn after_volume(text: [u8]) -> [u8] {
   if has_volume(text) { after_number(past(text, blanks)[2..]) } else { text }
 }
 
+spec fn from_dot(text: [u8]) -> [u8] { past(past(text, blanks), lower_case) }
+
+// Without a dot, the word is empty.
+spec fn first_abbreviation(text: [u8]) -> spelling.Abbreviation {
+  spelling.Abbreviation {
+    gap: run(text, blanks),
+    word: if from_dot(text).first() is some('.') {
+      run(past(text, blanks), lower_case)
+    } else {
+      []
+    },
+  }
+}
+
+spec fn after_abbreviation(text: [u8]) -> [u8] {
+  if from_dot(text).first() is some('.') { from_dot(text)[1..] } else { from_dot(text) }
+}
+
+spec fn has_copy_number(text: [u8]) -> Bool { first_abbreviation(text).word == "c" }
+
+spec fn first_copy_number(text: [u8]) -> spelling.CopyNumber? {
+  if not has_copy_number(text) { return none }
+  spelling.CopyNumber {
+    name: first_abbreviation(text),
+    number: first_number(after_abbreviation(text)),
+  }
+}
+
+spec fn after_copy_number(text: [u8]) -> [u8] {
+  if has_copy_number(text) { after_number(after_abbreviation(text)) } else { text }
+}
+
 spec fn split(label: [u8]) -> Spelling {
   from_whole = past(past(label, blanks), capitals)
   from_decimals = after_number(from_whole)
   from_cutters = after_decimals(from_decimals)
   from_year = after_cutters(from_cutters)
   from_volume = after_year(from_year)
+  from_copy_number = after_volume(from_volume)
   Spelling {
     gap: run(label, blanks),
     letters: run(past(label, blanks), capitals),
@@ -103,7 +136,8 @@ spec fn split(label: [u8]) -> Spelling {
     cutters: first_cutters(from_cutters),
     year: first_year(from_year),
     volume: first_volume(from_volume),
-    last_gap: after_volume(from_volume),
+    copy_number: first_copy_number(from_copy_number),
+    last_gap: after_copy_number(from_copy_number),
   }
 }
 

@@ -13,6 +13,7 @@ const digits = ascii_set_where(c => c is '0'..='9')
 const max_class_letters = 3
 const max_class_digits = 4  // In the whole part, as it's written, so leading zeros count.
 const max_cutters = 3
+const max_work_letters = 2
 const year_digits = 4
 const absent = -1
 
@@ -23,7 +24,7 @@ type OptionalNumber = Int where it >= absent
 // as numbers: "35" goes before "4".
 type Fraction = Text where not it.ends_with("0")
 
-type Cutter { letter: Char, fraction: Fraction }
+type Cutter { letter: Char, fraction: Fraction, work_letters: Text }
 
 Cutter is Ordered
 
@@ -35,6 +36,7 @@ pub type CallNumber {
   class_fraction: Fraction,
   cutters: List<Cutter>,
   year: OptionalNumber,
+  year_letters: Text,  // The year's work letters.
   volume: OptionalNumber,
   copy_number: OptionalNumber,
 }
@@ -56,8 +58,10 @@ pub proof fn order_is_the_specs(a: Spelling, a_label: Str, b: Spelling, b_label:
 pub proof fn extension_goes_after(label: Str, more: [u8], longer: Str) {
   require longer == label + more, not spelling.is_gap(more)
 
-  // What's added is more parts, and not more of the last number.
+  // What's added is more parts, and not more of the last number or the last word. Otherwise the
+  // work letter of "1990c" could become the start of "c. 2".
   require more is not ['0'..='9', ..], more is not ['.', '0'..='9', ..]
+  require label.bytes is not [.., 'a'..='z'] or more is [' ' | '\t', ..]
 
   claim if parse(label) returns first and parse(longer) returns second { first < second }
 
@@ -110,7 +114,7 @@ pub fn parse(label: Str) -> CallNumber fails Unreadable {
   class_fraction = read_decimals(edit scanner)
   cutters = read_cutters(edit scanner)
   if cutters.size > max_cutters { fail Unreadable.too_many_cutters }
-  year = read_year(edit scanner)
+  (year, year_letters) = read_year(edit scanner)
   volume = read_volume(edit scanner)
   copy_number = read_copy_number(edit scanner)
   if next_part(scanner) is not none { fail Unreadable.extra_text }
@@ -121,6 +125,7 @@ pub fn parse(label: Str) -> CallNumber fails Unreadable {
     class_fraction,
     cutters,
     year,
+    year_letters,
     volume,
     copy_number,
   }
@@ -135,13 +140,17 @@ pub spec fn means(parts: Spelling, number: CallNumber) -> Bool {
     and number.class_whole == spelling.value(parts.whole)
     and number.class_fraction == parts.decimals.trim_end_chars("0")
     and means_cutters(parts.cutters, number.cutters)
-    and means_number(parts.year, number.year)
+    and means_year(parts.year, number.year, number.year_letters)
     and means_volume(parts.volume, number.volume)
     and means_number(parts.copy_number?.number, number.copy_number)
 }
 
 spec fn means_number(written: spelling.Number?, value: Int) -> Bool {
   value == if written is some(number) { spelling.value(number) } else { absent }
+}
+
+spec fn means_year(written: spelling.Year?, year: Int, work_letters: [u8]) -> Bool {
+  means_number(written?.number, year) and work_letters == (written?.work_letters else [])
 }
 
 spec fn means_volume(written: spelling.Volume?, volume: Int) -> Bool {
@@ -154,7 +163,9 @@ spec fn means_cutters(written: [spelling.Cutter], cutters: [Cutter]) -> Bool {
 }
 
 spec fn means_cutter(written: spelling.Cutter, cutter: Cutter) -> Bool {
-  Int(cutter.letter) == written.letter and cutter.fraction == written.digits.trim_end_chars("0")
+  Int(cutter.letter) == written.letter
+    and cutter.fraction == written.digits.trim_end_chars("0")
+    and cutter.work_letters == written.work_letters
 }
 
 fn read_class_whole(edit scanner: Scanner) -> Int {
@@ -217,21 +228,38 @@ fn read_cutter(edit scanner: Scanner) -> Cutter {
   prove letter == cutter.letter and scanner.rest == from_letter(old scanner.rest)[1..]
   written = scanner.eat_while(digits)
   if written.is_empty() { fail Unreadable.bad_cutter }
-  Cutter { letter: Char(letter), fraction: fraction_of(written) }
+  Cutter {
+    letter: Char(letter),
+    fraction: fraction_of(written),
+    work_letters: read_work_letters(edit scanner),
+  }
 }
 
-fn read_year(edit scanner: Scanner) -> OptionalNumber {
+// Returns the year and its work letters.
+fn read_year(edit scanner: Scanner) -> (OptionalNumber, Text) {
   proved require not starts_in(scanner.rest, digits)
   spec year = first_year(old scanner.rest)
   claim succeeds == spelling.is_year(year)
   claim if succeeds {
-    means_number(year, result) and scanner.rest == after_year(old scanner.rest)
+    means_year(year, result.0, result.1) and scanner.rest == after_year(old scanner.rest)
   }
 
-  if next_part(scanner) is not some('0'..='9') { return absent }
+  if next_part(scanner) is not some('0'..='9') { return (absent, "") }
   written = read_run(edit scanner, digits)
   if written.size != year_digits { fail Unreadable.bad_year }
-  whole_number_of(written)
+  (whole_number_of(written), read_work_letters(edit scanner))
+}
+
+// Letters that spacing or the label's end doesn't follow are left unread, since they may start the
+// next part, as in "1990c.2".
+fn read_work_letters(edit scanner: Scanner) -> Text {
+  claim result == first_work_letters(old scanner.rest)
+  claim scanner.rest == after_work_letters(old scanner.rest)
+
+  size = scanner.rest.skip(0, lower_case)
+  if size > max_work_letters { return "" }
+  if scanner.rest.get(size) is some(next) and not blanks.has(next) { return "" }
+  scanner.eat_while(lower_case)
 }
 
 fn read_volume(edit scanner: Scanner) -> OptionalNumber {
@@ -302,10 +330,10 @@ CallNumber is Shown {
     var label = "{@class_letters}{@class_whole}"
     if not @class_fraction.is_empty() { label.add(".{@class_fraction}") }
     for cutter in @cutters {
-      label.add(" .{cutter.letter}{cutter.fraction.pad_end(1, '0')}")
+      label.add(" .{cutter.letter}{cutter.fraction.pad_end(1, '0')}{cutter.work_letters}")
     }
 
-    if @year != absent { label.add(" {@year.zero_pad(year_digits)}") }
+    if @year != absent { label.add(" {@year.zero_pad(year_digits)}{@year_letters}") }
     if @volume != absent { label.add(" v.{@volume}") }
     if @copy_number != absent { label.add(" c.{@copy_number}") }
     label

@@ -1,12 +1,13 @@
 fn tidied(label: Str) -> Text { "{parse(label)}" }
 
 test "every part of a label is read" {
-  expect parse("QA76.5 .B35 2004 v.2 c.3") == CallNumber {
+  expect parse("QA76.5 .B35x 2004ab v.2 c.3") == CallNumber {
     class_letters: "QA",
     class_whole: 76,
     class_fraction: "5",
-    cutters: [Cutter { letter: 'B', fraction: "35" }],
+    cutters: [Cutter { letter: 'B', fraction: "35", work_letters: "x" }],
     year: 2004,
+    year_letters: "ab",
     volume: 2,
     copy_number: 3,
   }
@@ -31,7 +32,12 @@ test "only a space or a tab is forgiven, in each place that may have one" {
     if gap is 'A'..='Z' | '0'..='9' | '.' { continue }
     label = "{pieces[..at].join("")}{gap}{pieces[at..].join("")}"
     outcome = tidied(label) catch _ { "unreadable" }
-    expected = if gap is ' ' | '\t' { "QA76.5 .B35 .C4 2004 v.2" } else { "unreadable" }
+    expected = match gap {
+      ' ' | '\t' => "QA76.5 .B35 .C4 2004 v.2"
+      'a'..='z' if pieces[at] == " 2004" => "QA76.5 .B35 .C4{gap} 2004 v.2"  // It's a work letter.
+      else => "unreadable"
+    }
+
     expect (label, outcome[..]) == (label, expected)
   }
 }
@@ -56,12 +62,27 @@ test "a label that would need a guess is unreadable" {
   expect_unreadable(:bad_cutter, ["QA76 .B", "QA76 .B 2004", "QA76 .BC3", "QA76 .b3", "QA76 V.2"])
   expect_unreadable(:bad_year, ["QA7 6", "QA76 .B3 5", "QA76 204", "QA76 20 04", "QA76 20044"])
   expect_unreadable(:bad_volume, ["QA76 v.", "QA76 v.II", "QA76 v.-1"])
-  expect_unreadable(:extra_text, ["QA76 2004b", "QA76 c2", "QA76 v2", "QA76 .B3?", "QA76,5"])
+  expect_unreadable(:extra_text, ["QA76 2004B", "QA76 c2", "QA76 v2", "QA76 .B3?", "QA76,5"])
 }
 
 test "parts that are repeated or out of place are unreadable" {
   label = each("QA76 2004 .B35", "QA76 v.2 2004", "QA76 2004 2005", "QA76 v.1 v.2", "QA76 v.1 2")
   expect parse(label) fails :extra_text
+}
+
+test "one or two work letters may follow a cutter or a year" {
+  label = each("QA76 .A5x", "QA76 1990c", "QA76 1990no", "QA76 .A0v .B3ab .C4 1990z v.2 c.1")
+  expect tidied(label) == label
+}
+
+expect tidied("QA76.B30x\tC4 1990c c.2 ") == "QA76 .B3x .C4 1990c c.2"
+expect parse("QA76 .B30x") == parse("QA76 .B3x")
+expect parse("QA76 1990c.2") == parse("QA76 1990 c.2")
+
+test "work letters follow their digits directly, and spacing or the end follows them" {
+  expect_unreadable(:extra_text, ["QA76b", "QA76.5b", "QA76 1990 b", "QA76 .B3 x", "QA76 1990abc"])
+  expect_unreadable(:extra_text, ["QA76 .B3x.C4", "QA76 .B3xC4", "QA76 .B3x1990", "QA76 .B3xyz"])
+  expect_unreadable(:extra_text, ["QA76 1990bv.2", "QA76 1990bc.2", "QA76 1990b\r", "QA76 1990é"])
 }
 
 test "a copy number is a plain whole number that ends the label" {
@@ -121,10 +142,11 @@ test "a damaged label is either unreadable, or read with nothing added or droppe
 
 const shelving_order: List<Text> = [
   "P999", "Q9", "Q76", "QA9", "QA76", "QA76 c.0", "QA76 c.2", "QA76 c.10", "QA76 v.0", "QA76 v.2",
-  "QA76 v.2 c.1", "QA76 v.10", "QA76 0000", "QA76 1999", "QA76 1999 v.9", "QA76 2004", "QA76 .A9",
-  "QA76 .B0", "QA76 .B05", "QA76 .B3", "QA76 .B35", "QA76 .B35 v.3", "QA76 .B35 2004",
-  "QA76 .B35 2004 v.2", "QA76 .B35 .A1", "QA76 .B351", "QA76 .B4", "QA76.05", "QA76.45", "QA76.5",
-  "QA76.5 .A1", "QA100", "QAA1", "QB1",
+  "QA76 v.2 c.1", "QA76 v.10", "QA76 0000", "QA76 1999", "QA76 1999 v.9", "QA76 1999a",
+  "QA76 1999a v.1", "QA76 1999ab", "QA76 1999b", "QA76 2004", "QA76 .A9", "QA76 .B0", "QA76 .B05",
+  "QA76 .B3", "QA76 .B35", "QA76 .B35 v.3", "QA76 .B35 2004", "QA76 .B35 2004 v.2", "QA76 .B35 .A1",
+  "QA76 .B35x", "QA76 .B35x 1999", "QA76 .B35xa", "QA76 .B35y", "QA76 .B351", "QA76 .B4", "QA76.05",
+  "QA76.45", "QA76.5", "QA76.5 .A1", "QA100", "QAA1", "QB1",
 ]
 
 test "labels compare in shelving order" {
@@ -160,35 +182,49 @@ table Whole | value: Int {
   ten       | 10
 }
 
-type SampleCutters = List<(Bool, Decimals)> where it.size <= 3
+table WorkLetters | text: Str | place: Int {
+  without         | ""        | 0
+  c               | "c"       | 1
+  cv              | "cv"      | 2
+  v               | "v"       | 3
+}
+
+type SampleCutters = List<(Bool, Decimals, WorkLetters)> where it.size <= 3
 
 data Sample {
   letters: Letters,
   whole: Whole,
   decimals: Decimals?,
   cutters: SampleCutters,
-  year: Whole?,
+  year: (Whole, WorkLetters)?,
   volume: Whole?,
   copy_number: Whole?,
 }
 
-// Each part as it's written, and as its kind and value. The kinds are in the order of NOTES.md.
-fn Sample.parts(self) -> List<(Text, [Int; 3])> {
+// A part as it's written, and as its kind and value. The kinds are in the order of NOTES.md.
+type Part = (Text, [Int; 4])
+
+fn Sample.parts(self) -> List<Part> {
   point = if @decimals is some(decimals) { ".{decimals.text}" } else { "" }
-  class = [@letters.place, @whole.value, @decimals?.thousandths else 0]
-  var parts: List<(Text, [Int; 3])> = [("{@letters.text}{@whole.value}{point}", class)]
-  for (is_b, decimals) in @cutters {
+  class = [@letters.place, @whole.value, @decimals?.thousandths else 0, 0]
+  var parts: List<Part> = [("{@letters.text}{@whole.value}{point}", class)]
+  for (is_b, decimals, work) in @cutters {
     (letter, place) = if is_b { ("B", 2) } else { ("A", 1) }
-    parts.push((".{letter}{decimals.text}", [3, place, decimals.thousandths]))
+    parts.push(
+      (".{letter}{decimals.text}{work.text}", [3, place, decimals.thousandths, work.place])
+    )
   }
 
-  if @year is some(year) { parts.push(("{1990 + year.value}", [2, year.value, 0])) }
-  if @volume is some(volume) { parts.push(("v.{volume.value}", [1, volume.value, 0])) }
-  if @copy_number is some(number) { parts.push(("c.{number.value}", [0, number.value, 0])) }
+  if @year is some((year, work)) {
+    parts.push(("{1990 + year.value}{work.text}", [2, year.value, work.place, 0]))
+  }
+
+  if @volume is some(volume) { parts.push(("v.{volume.value}", [1, volume.value, 0, 0])) }
+  if @copy_number is some(number) { parts.push(("c.{number.value}", [0, number.value, 0, 0])) }
   parts
 }
 
-fn expect_order_of_model(a: [(Text, [Int; 3])], b: [(Text, [Int; 3])]) {
+fn expect_order_of_model(a: [Part], b: [Part]) {
   left = parse(a.map(part => part.0).join(" "))
   right = parse(b.map(part => part.0).join(" "))
   expect (left < right) == (a.map(part => part.1) < b.map(part => part.1))

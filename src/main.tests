@@ -110,6 +110,31 @@ test "a class has up to three letters and four whole digits, counting zeros" wit
   })
 }
 
+test "work letters count after their own digits, and before any later part" with scenarios {
+  input = """
+    PS3545 .I5 1990b
+    PS3545 .I5 1990
+    PS3545 .I5 1990 v.2
+    PS3545 .I5 1990a
+    PS3545 .I5 1991
+    PS3545 .I5x
+    PS3545 .I51
+    PS3545 .I5 Z5
+
+    """
+
+  stdout = """
+    1. Move PS3545 .I5 1990b from position 1 to 4, just after PS3545 .I5 1990a.
+    2. Move PS3545 .I5 Z5 from position 8 to 6, just after PS3545 .I5 1991.
+    8 books, 0 unreadable, 2 moves.
+
+    """
+
+  with_tool(() => {
+    expect run_command("", input: input) == CommandResult { stdout }
+  })
+}
+
 const numbered_copies = "QA76 c.10\nQA76\nQA76 c.2\nQA76 c.3\nQA76 v.1\nQA100\nQA9 c.2\n"
 
 test "copies are put in the order of their numbers" with scenarios {

@@ -8,14 +8,23 @@ pub spec data Spelling {
   whole: Number,
   decimals: [u8],  // The digits after the class number's point. Without any, there's no point.
   cutters: [Cutter],
-  year: Number?,
+  year: Year?,
   volume: Volume?,
   copy_number: CopyNumber?,
   last_gap: [u8],
 }
 
 pub spec data Number { gap: [u8], digits: [u8] }
-pub spec data Cutter { gap: [u8], gap_after_dot: [u8]?, letter: u8, digits: [u8] }
+
+pub spec data Cutter {
+  gap: [u8],
+  gap_after_dot: [u8]?,
+  letter: u8,
+  digits: [u8],
+  work_letters: [u8],
+}
+
+pub spec data Year { number: Number, work_letters: [u8] }
 pub spec data Volume { gap: [u8], number: Number }
 pub spec data CopyNumber { name: Abbreviation, number: Number }
 
@@ -33,10 +42,15 @@ pub spec fn text(parts: Spelling) -> [u8] {
     + number_text(parts.whole)
     + decimals_text(parts.decimals)
     + cutters_text(parts.cutters)
-    + year_text(parts.year)
-    + volume_text(parts.volume)
-    + copy_number_text(parts.copy_number)
-    + parts.last_gap
+    + text_after_cutters(parts)
+}
+
+pub spec fn text_after_cutters(parts: Spelling) -> [u8] {
+  year_text(parts.year) + text_after_year(parts)
+}
+
+pub spec fn text_after_year(parts: Spelling) -> [u8] {
+  volume_text(parts.volume) + copy_number_text(parts.copy_number) + parts.last_gap
 }
 
 pub spec fn number_text(number: Number) -> [u8] { number.gap + number.digits }
@@ -51,11 +65,11 @@ pub spec fn cutters_text(cutters: [Cutter]) -> [u8] {
 
 pub spec fn cutter_text(cutter: Cutter) -> [u8] {
   dot: [u8] = if cutter.gap_after_dot is some(gap) { ['.'] + gap } else { [] }
-  cutter.gap + dot + [cutter.letter] + cutter.digits
+  cutter.gap + dot + [cutter.letter] + cutter.digits + cutter.work_letters
 }
 
-pub spec fn year_text(year: Number?) -> [u8] {
-  if year is some(number) { number_text(number) } else { [] }
+pub spec fn year_text(year: Year?) -> [u8] {
+  if year is some(part) { number_text(part.number) + part.work_letters } else { [] }
 }
 
 pub spec fn volume_text(volume: Volume?) -> [u8] {
@@ -73,6 +87,23 @@ pub spec fn copy_number_text(copy_number: CopyNumber?) -> [u8] {
 pub spec fn abbreviation_text(name: Abbreviation) -> [u8] { name.gap + name.word + ['.'] }
 
 pub spec fn is_valid(parts: Spelling) -> Bool {
+  is_each_part_valid(parts)
+    and are_cutters_set_off(parts.cutters, text_after_cutters(parts))
+    and is_set_off(parts.year?.work_letters else [], text_after_year(parts))
+}
+
+// Spacing or the label's end has to follow any work letters.
+pub spec fn is_set_off(work_letters: [u8], following: [u8]) -> Bool {
+  work_letters.is_empty() or following.is_empty() or following[0] is ' ' | '\t'
+}
+
+pub spec fn are_cutters_set_off(cutters: [Cutter], following: [u8]) -> Bool {
+  if cutters.is_empty() { return true }
+  is_set_off(cutters[0].work_letters, cutters_text(cutters[1..]) + following)
+    and are_cutters_set_off(cutters[1..], following)
+}
+
+pub spec fn is_each_part_valid(parts: Spelling) -> Bool {
   is_gap(parts.gap)
     and 1 <= parts.letters.size <= 3
     and (every c in parts.letters { 'A' <= c <= 'Z' })
@@ -100,12 +131,20 @@ pub spec fn is_cutter(cutter: Cutter) -> Bool {
     and 'A' <= cutter.letter <= 'Z'
     and cutter.digits.size > 0
     and are_digits(cutter.digits)
+    and are_work_letters(cutter.work_letters)
 }
 
 // Without a gap, a year's digits would belong to the part before it.
-pub spec fn is_year(year: Number?) -> Bool {
-  year is not some(number)
-    or (is_number(number) and number.gap.size > 0 and number.digits.size == 4)
+pub spec fn is_year(year: Year?) -> Bool {
+  part = year else return true
+  is_number(part.number)
+    and part.number.gap.size > 0
+    and part.number.digits.size == 4
+    and are_work_letters(part.work_letters)
+}
+
+pub spec fn are_work_letters(letters: [u8]) -> Bool {
+  letters.size <= 2 and every c in letters { 'a' <= c <= 'z' }
 }
 
 pub spec fn is_volume(volume: Volume?) -> Bool {
@@ -130,20 +169,22 @@ pub spec fn value(number: Number) -> Int { value_of_digits(number.digits, 10) }
 // The order of SPEC.md. It's negative if `a` goes before `b`, and 0 if they're copies. Like each
 // `compare_` function, only its sign matters.
 pub spec fn compare(a: Spelling, b: Spelling) -> Int {
-  if a.letters != b.letters {
-    return if a.letters.less(b.letters) { -1 } else { 1 }
-  }
-
+  if a.letters != b.letters { return compare_letters(a.letters, b.letters) }
   if value(a.whole) != value(b.whole) { return value(a.whole) - value(b.whole) }
   by_decimals = compare_fractions(a.decimals, b.decimals)
   if by_decimals != 0 { return by_decimals }
   by_cutters = compare_cutters(a.cutters, b.cutters)
   if by_cutters != 0 { return by_cutters }
-  by_year = compare_if_present(a.year, b.year)
+  by_year = compare_years(a.year, b.year)
   if by_year != 0 { return by_year }
   by_volume = compare_if_present(a.volume?.number, b.volume?.number)
   if by_volume != 0 { return by_volume }
   compare_if_present(a.copy_number?.number, b.copy_number?.number)
+}
+
+// Alphabetical order, in which no letters at all go first.
+pub spec fn compare_letters(a: [u8], b: [u8]) -> Int {
+  if a == b { 0 } else if a.less(b) { -1 } else { 1 }
 }
 
 // Compares the fractions 0.a and 0.b, over a common denominator.
@@ -153,9 +194,20 @@ pub spec fn compare_fractions(a: [u8], b: [u8]) -> Int {
 
 pub spec fn compare_cutters(a: [Cutter], b: [Cutter]) -> Int {
   if a.is_empty() or b.is_empty() { return a.size - b.size }
-  if a[0].letter != b[0].letter { return Int(a[0].letter) - Int(b[0].letter) }
-  by_digits = compare_fractions(a[0].digits, b[0].digits)
-  if by_digits != 0 { by_digits } else { compare_cutters(a[1..], b[1..]) }
+  by_first = compare_cutter(a[0], b[0])
+  if by_first != 0 { by_first } else { compare_cutters(a[1..], b[1..]) }
+}
+
+pub spec fn compare_cutter(a: Cutter, b: Cutter) -> Int {
+  if a.letter != b.letter { return Int(a.letter) - Int(b.letter) }
+  by_digits = compare_fractions(a.digits, b.digits)
+  if by_digits != 0 { by_digits } else { compare_letters(a.work_letters, b.work_letters) }
+}
+
+pub spec fn compare_years(a: Year?, b: Year?) -> Int {
+  by_number = compare_if_present(a?.number, b?.number)
+  if by_number != 0 { return by_number }
+  compare_letters(a?.work_letters else [], b?.work_letters else [])
 }
 
 // A missing part goes first.

@@ -8,14 +8,20 @@ import subprocess
 from fractions import Fraction
 
 GAP = r"[ \t]*"
+WORK = r"(?:[a-z]{1,2}(?![^ \t]))?"
+CUTTER = rf"{GAP}(?:\.{GAP})?([A-Z])([0-9]+)({WORK})"
 LABEL = re.compile(
-    rf"{GAP}([A-Z]{{1,3}}){GAP}([0-9]{{1,4}}(?:\.[0-9]+)?)((?:{GAP}(?:\.{GAP})?[A-Z][0-9]+){{0,3}})"
-    rf"(?:[ \t]+([0-9]{{4}}))?(?:{GAP}v\.{GAP}([0-9]+))?(?:{GAP}c\.{GAP}([0-9]+))?{GAP}"
+    rf"{GAP}(?P<letters>[A-Z]{{1,3}}){GAP}(?P<number>[0-9]{{1,4}}(?:\.[0-9]+)?)"
+    rf"(?P<cutters>(?:{CUTTER}){{0,3}})"
+    rf"(?:[ \t]+(?P<year>[0-9]{{4}})(?P<work>{WORK}))?"
+    rf"(?:{GAP}v\.{GAP}(?P<volume>[0-9]+))?"
+    rf"(?:{GAP}c\.{GAP}(?P<copy>[0-9]+))?{GAP}"
 )
 
 # Spaces, dots and zeros are the damage that can change what a label means.
 DAMAGE = ["", " ", "\t", ".", "0", "5", "B", "v", "\r", "\f"]
-SAMPLES = ["QA70.05 .B30 C4 2004 v.10", "E184.A1", "Z1 2000", "Z1 v.2", "Z1 c.2", "G1.N4 P2S7", "KFN5999"]
+SAMPLES = ["QA70.05 .B30 C4 2004 v.10", "E184.A1", "Z1 2000", "Z1 v.2", "G1.N4 P2S7", "KFN5999"]
+SAMPLES += ["Z1 c.2", "Z1.A50x B2 1990c c.2"]
 
 
 def optional(digits):
@@ -27,9 +33,15 @@ def value_of(label):
     match = LABEL.fullmatch(label)
     if not match:
         return None
-    letters, number, cutters, year, volume, copy = match.groups()
-    cutters = [(letter, Fraction("0." + digits)) for letter, digits in re.findall(r"([A-Z])([0-9]+)", cutters)]
-    return letters, Fraction(number), cutters, optional(year), optional(volume), optional(copy)
+    cutters = re.findall(CUTTER, match["cutters"])
+    return (
+        match["letters"],
+        Fraction(match["number"]),
+        [(letter, Fraction("0." + digits), work) for letter, digits, work in cutters],
+        [int(match["year"]), match["work"]] if match["year"] else [],
+        optional(match["volume"]),
+        optional(match["copy"]),
+    )
 
 
 def damaged(labels):

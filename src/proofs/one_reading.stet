@@ -88,14 +88,14 @@ proof fn volume_reads_back(mark: spelling.Volume, rest: [u8]) {
   number_reads_back_before(mark.number, rest)
 }
 
-proof fn year_reads_back(year: spelling.Number, rest: [u8]) {
+proof fn year_reads_back(year: spelling.Year, rest: [u8]) {
   require spelling.is_year(year), ends_number(rest)
 
   spec text = spelling.year_text(year) + rest
   claim first_year(text) == year and after_year(text) == rest
   claim ends_number(text) and not has_cutter(text)
 
-  number_reads_back_before(year, rest)
+  number_reads_back_before(year.number, year.work_letters + rest)
 }
 
 proof fn cutter_reads_back(cutter: spelling.Cutter, rest: [u8]) {

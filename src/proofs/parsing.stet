@@ -27,6 +27,17 @@ spec fn after_decimals(text: [u8]) -> [u8] {
   if has_decimals(text) { past(text[1..], digits) } else { text }
 }
 
+spec fn first_work_letters(text: [u8]) -> [u8] {
+  letters = run(text, lower_case)
+  if letters.size <= 2 and spelling.is_set_off(letters, past(text, lower_case)) {
+    letters
+  } else {
+    []
+  }
+}
+
+spec fn after_work_letters(text: [u8]) -> [u8] { text[first_work_letters(text).size..] }
+
 spec fn has_cutter(text: [u8]) -> Bool { past(text, blanks).first() is some('.' | 'A'..='Z') }
 spec fn has_dot(text: [u8]) -> Bool { past(text, blanks).first() is some('.') }
 
@@ -41,6 +52,7 @@ spec fn first_cutter(text: [u8]) -> spelling.Cutter {
     gap_after_dot: if has_dot(text) { run(past(text, blanks)[1..], blanks) } else { none },
     letter: rest.first() else 0,
     digits: if rest.is_empty() { [] } else { run(rest[1..], digits) },
+    work_letters: if rest.is_empty() { [] } else { first_work_letters(past(rest[1..], digits)) },
   }
 }
 
@@ -49,7 +61,7 @@ spec fn after_cutter(text: [u8]) -> [u8] {
   claim not starts_in(result, digits)
 
   rest = from_letter(text)
-  if rest.is_empty() { [] } else { past(rest[1..], digits) }
+  if rest.is_empty() { [] } else { after_work_letters(past(rest[1..], digits)) }
 }
 
 spec fn first_cutters(text: [u8]) -> [spelling.Cutter] {
@@ -67,12 +79,13 @@ spec fn after_cutters(text: [u8]) -> [u8] {
 
 spec fn has_year(text: [u8]) -> Bool { past(text, blanks).first() is some('0'..='9') }
 
-spec fn first_year(text: [u8]) -> spelling.Number? {
-  if has_year(text) { first_number(text) } else { none }
+spec fn first_year(text: [u8]) -> spelling.Year? {
+  if not has_year(text) { return none }
+  spelling.Year { number: first_number(text), work_letters: first_work_letters(after_number(text)) }
 }
 
 spec fn after_year(text: [u8]) -> [u8] {
-  if has_year(text) { after_number(text) } else { text }
+  if has_year(text) { after_work_letters(after_number(text)) } else { text }
 }
 
 spec fn has_volume(text: [u8]) -> Bool {

@@ -28,6 +28,21 @@ type Cutter { letter: Char, fraction: Fraction, work_letters: Text }
 
 Cutter is Ordered
 
+// The kinds of mark, in their shelving order.
+table Kind   | word: Str {
+  volume     | "v"
+  number     | "no"
+  part       | "pt"
+  supplement | "suppl"
+}
+
+// A variant can't be compared with `<`, so a mark holds its kind's position in `Kind.all`.
+type KindIndex = Int where 0 <= it < 4
+
+type Mark { kind: KindIndex, number: OptionalNumber }
+
+Mark is Ordered
+
 // `a < b` means that a stands to the left of b. It compares these fields from first to last, so
 // their order here is the shelving rule.
 pub type CallNumber {
@@ -37,7 +52,7 @@ pub type CallNumber {
   cutters: List<Cutter>,
   year: OptionalNumber,
   year_letters: Text,  // The year's work letters.
-  volume: OptionalNumber,
+  marks: List<Mark>,
   copy_number: OptionalNumber,
 }
 
@@ -83,6 +98,8 @@ pub table Unreadable | message: Str {
   too_many_cutters   | "it has more than three cutters"
   bad_year           | "a year needs four digits"
   bad_volume         | "the volume mark has no number"
+  bad_mark           | "a mark that needs a number has none"
+  repeated_mark      | "a kind of mark is repeated"
   bad_copy_number    | "the copy number is missing"
   number_too_large   | "a number is too large"
   extra_text         | "a part is unknown or out of place"
@@ -115,7 +132,7 @@ pub fn parse(label: Str) -> CallNumber fails Unreadable {
   cutters = read_cutters(edit scanner)
   if cutters.size > max_cutters { fail Unreadable.too_many_cutters }
   (year, year_letters) = read_year(edit scanner)
-  volume = read_volume(edit scanner)
+  marks = read_marks(edit scanner)
   copy_number = read_copy_number(edit scanner)
   if next_part(scanner) is not none { fail Unreadable.extra_text }
 
@@ -126,7 +143,7 @@ pub fn parse(label: Str) -> CallNumber fails Unreadable {
     cutters,
     year,
     year_letters,
-    volume,
+    marks,
     copy_number,
   }
 
@@ -141,7 +158,7 @@ pub spec fn means(parts: Spelling, number: CallNumber) -> Bool {
     and number.class_fraction == parts.decimals.trim_end_chars("0")
     and means_cutters(parts.cutters, number.cutters)
     and means_year(parts.year, number.year, number.year_letters)
-    and means_volume(parts.volume, number.volume)
+    and means_marks(parts.marks, number.marks)
     and means_number(parts.copy_number?.number, number.copy_number)
 }
 
@@ -153,8 +170,12 @@ spec fn means_year(written: spelling.Year?, year: Int, work_letters: [u8]) -> Bo
   means_number(written?.number, year) and work_letters == (written?.work_letters else [])
 }
 
-spec fn means_volume(written: spelling.Volume?, volume: Int) -> Bool {
-  volume == if written is some(mark) { spelling.value(mark.number) } else { absent }
+spec fn means_marks(written: [spelling.Mark], marks: [Mark]) -> Bool {
+  written.size == marks.size and every at in 0..marks.size { means_mark(written[at], marks[at]) }
+}
+
+spec fn means_mark(written: spelling.Mark, mark: Mark) -> Bool {
+  mark.kind == spelling.kind(written) and means_number(written.number, mark.number)
 }
 
 spec fn means_cutters(written: [spelling.Cutter], cutters: [Cutter]) -> Bool {
@@ -262,19 +283,48 @@ fn read_work_letters(edit scanner: Scanner) -> Text {
   scanner.eat_while(lower_case)
 }
 
-fn read_volume(edit scanner: Scanner) -> OptionalNumber {
-  spec volume = first_volume(old scanner.rest)
-  claim succeeds == spelling.is_volume(volume)
+fn read_marks(edit scanner: Scanner) -> List<Mark> {
+  spec written = first_marks(old scanner.rest)
+  claim succeeds == spelling.are_marks(written)
   claim if succeeds {
-    means_volume(volume, result) and scanner.rest == after_volume(old scanner.rest)
+    means_marks(written, result) and scanner.rest == after_marks(old scanner.rest)
   }
 
-  if not scanner.rest.trim_start_chars(blanks).starts_with("v.") { return absent }
-  scanner.skip_while(blanks)
-  _ = scanner.eat("v.")
-  written = read_run(edit scanner, digits)
-  if written.is_empty() { fail Unreadable.bad_volume }
-  whole_number_of(written)
+  var marks = List<Mark>()
+  while kind_of(next_abbreviation(scanner)) is some(kind) {
+    if marks.any(mark => mark.kind == Int(kind)) { fail Unreadable.repeated_mark }
+    marks.push(read_mark(edit scanner, kind))
+  }
+
+  marks
+}
+
+table kind_of(word: Str) -> Kind? {
+  "v" or "vol" => :volume
+  "no"         => :number
+  "pt"         => :part
+  "suppl"      => :supplement
+  else         => none
+}
+
+fn read_mark(edit scanner: Scanner, kind: Kind) -> Mark {
+  proved require has_mark(scanner.rest), Int(kind) == spelling.kind(first_mark(scanner.rest))
+  spec mark = first_mark(old scanner.rest)
+  claim succeeds == spelling.is_mark(mark)
+  claim if succeeds {
+    means_mark(mark, result) and scanner.rest == after_mark(old scanner.rest)
+  }
+
+  _ = read_abbreviation(edit scanner)
+  if next_part(scanner) is not some('0'..='9') {
+    match kind {
+      :volume => fail Unreadable.bad_volume
+      :number | :part => fail Unreadable.bad_mark
+      :supplement => return Mark { kind: Int(kind), number: absent }
+    }
+  }
+
+  Mark { kind: Int(kind), number: whole_number_of(read_run(edit scanner, digits)) }
 }
 
 fn read_copy_number(edit scanner: Scanner) -> OptionalNumber {
@@ -334,7 +384,11 @@ CallNumber is Shown {
     }
 
     if @year != absent { label.add(" {@year.zero_pad(year_digits)}{@year_letters}") }
-    if @volume != absent { label.add(" v.{@volume}") }
+    for mark in @marks {
+      label.add(" {Kind.all[mark.kind].word}.")
+      if mark.number != absent { label.add("{mark.number}") }
+    }
+
     if @copy_number != absent { label.add(" c.{@copy_number}") }
     label
   }

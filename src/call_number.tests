@@ -1,14 +1,14 @@
 fn tidied(label: Str) -> Text { "{parse(label)}" }
 
 test "every part of a label is read" {
-  expect parse("QA76.5 .B35x 2004ab v.2 c.3") == CallNumber {
+  expect parse("QA76.5 .B35x 2004ab v.2 suppl. c.3") == CallNumber {
     class_letters: "QA",
     class_whole: 76,
     class_fraction: "5",
     cutters: [Cutter { letter: 'B', fraction: "35", work_letters: "x" }],
     year: 2004,
     year_letters: "ab",
-    volume: 2,
+    marks: [Mark { kind: 0, number: 2 }, Mark { kind: 3, number: absent }],
     copy_number: 3,
   }
 }
@@ -66,7 +66,7 @@ test "a label that would need a guess is unreadable" {
 }
 
 test "parts that are repeated or out of place are unreadable" {
-  label = each("QA76 2004 .B35", "QA76 v.2 2004", "QA76 2004 2005", "QA76 v.1 v.2", "QA76 v.1 2")
+  label = each("QA76 2004 .B35", "QA76 v.2 2004", "QA76 2004 2005", "QA76 no.1 .B3", "QA76 v.1 2")
   expect parse(label) fails :extra_text
 }
 
@@ -83,6 +83,29 @@ test "work letters follow their digits directly, and spacing or the end follows 
   expect_unreadable(:extra_text, ["QA76b", "QA76.5b", "QA76 1990 b", "QA76 .B3 x", "QA76 1990abc"])
   expect_unreadable(:extra_text, ["QA76 .B3x.C4", "QA76 .B3xC4", "QA76 .B3x1990", "QA76 .B3xyz"])
   expect_unreadable(:extra_text, ["QA76 1990bv.2", "QA76 1990bc.2", "QA76 1990b\r", "QA76 1990é"])
+}
+
+test "a label may have each kind of mark, in any order" {
+  label =
+    each("QA1 no.14", "QA1 suppl.", "QA1 suppl.0", "QA1 v.2 pt.1", "QA1 suppl. pt.1 no.3 v.2 c.4")
+  expect tidied(label) == label
+}
+
+expect parse("QA76.B35v.2") == parse("QA76 .B35 vol. 02")
+expect parse("QA76v.2pt.1suppl.c.3") == parse("QA76 v.2 pt.1 suppl. c.3")
+expect tidied("QA76 1990no.\t02\tsuppl.  003 ") == "QA76 1990 no.2 suppl.3"
+
+// What follows a supplement's dot is its number, even if it looks like a year.
+expect tidied("QA76 suppl. 1990") == "QA76 suppl.1990"
+
+test "a mark is spelled exactly, is given once, and has a number unless it's a supplement" {
+  expect_unreadable(:extra_text, ["QA76 no2", "QA76 suppl", "QA76 supp.", "QA76 pt .1", "QA76 n.1"])
+  expect_unreadable(:extra_text, ["QA76 v.2 1990", "GV722 1996 .A5", "QA76 suppl.1 1990"])
+  expect_unreadable(:bad_volume, ["QA76 vol.", "QA76 v. no.1"])
+  expect_unreadable(:bad_mark, ["QA76 no.", "QA76 pt. c.1", "QA76 suppl. pt."])
+  expect_unreadable(:repeated_mark, ["QA76 v.1 v.2", "QA76 v.2 vol.3", "QA76 no.1 pt.1 no.1"])
+  expect_unreadable(:repeated_mark, ["QA76 suppl. suppl.1", "QA76 pt.1 v.1 no.1 suppl. pt.2"])
+  expect_unreadable(:number_too_large, ["QA76 no.9223372036854775808"])
 }
 
 test "a copy number is a plain whole number that ends the label" {
@@ -189,6 +212,14 @@ table WorkLetters | text: Str | place: Int {
   v               | "v"       | 3
 }
 
+table MarkWord | text: Str | place: Int {
+  v            | "v."      | 1
+  vol          | "vol."    | 1
+  no           | "no."     | 2
+  pt           | "pt."     | 3
+  suppl        | "suppl."  | 4
+}
+
 type SampleCutters = List<(Bool, Decimals, WorkLetters)> where it.size <= 3
 
 data Sample {
@@ -197,7 +228,7 @@ data Sample {
   decimals: Decimals?,
   cutters: SampleCutters,
   year: (Whole, WorkLetters)?,
-  volume: Whole?,
+  marks: List<(MarkWord, Whole?)>,
   copy_number: Whole?,
 }
 
@@ -219,7 +250,14 @@ fn Sample.parts(self) -> List<Part> {
     parts.push(("{1990 + year.value}{work.text}", [2, year.value, work.place, 0]))
   }
 
-  if @volume is some(volume) { parts.push(("v.{volume.value}", [1, volume.value, 0, 0])) }
+  var places = Set<Int>()
+  for (word, number) in @marks {
+    if places.has(word.place) or (number is none and word is not :suppl) { continue }
+    places.add(word.place)
+    digits = if number is some(whole) { "{whole.value}" } else { "" }
+    parts.push(("{word.text}{digits}", [1, word.place, number?.value else -1, 0]))
+  }
+
   if @copy_number is some(number) { parts.push(("c.{number.value}", [0, number.value, 0, 0])) }
   parts
 }
@@ -234,9 +272,10 @@ fn expect_order_of_model(a: [Part], b: [Part]) {
 test "labels compare as their parts' values do" (a: Sample, b: Sample) {
   same_class = Sample { ..b, letters: a.letters, whole: a.whole, decimals: a.decimals }
   same_cutters = Sample { ..same_class, cutters: a.cutters }
-  same_volume = Sample { ..a, copy_number: b.copy_number }
-  same_year = Sample { ..same_volume, volume: b.volume }
-  for other in [b, same_class, same_cutters, same_year, same_volume] {
+  same_marks = Sample { ..a, copy_number: b.copy_number }
+  same_year = Sample { ..same_marks, marks: b.marks }
+  same_first_mark = Sample { ..same_marks, marks: a.marks.first_items(1) + b.marks }
+  for other in [b, same_class, same_cutters, same_year, same_first_mark, same_marks] {
     expect_order_of_model(a.parts(), other.parts())
   }
 }

@@ -9,7 +9,7 @@ pub spec data Spelling {
   decimals: [u8],  // The digits after the class number's point. Without any, there's no point.
   cutters: [Cutter],
   year: Year?,
-  volume: Volume?,
+  marks: [Mark],
   copy_number: CopyNumber?,
   last_gap: [u8],
 }
@@ -25,7 +25,7 @@ pub spec data Cutter {
 }
 
 pub spec data Year { number: Number, work_letters: [u8] }
-pub spec data Volume { gap: [u8], number: Number }
+pub spec data Mark { name: Abbreviation, number: Number? }
 pub spec data CopyNumber { name: Abbreviation, number: Number }
 
 // A word that's followed by a dot.
@@ -50,7 +50,7 @@ pub spec fn text_after_cutters(parts: Spelling) -> [u8] {
 }
 
 pub spec fn text_after_year(parts: Spelling) -> [u8] {
-  volume_text(parts.volume) + copy_number_text(parts.copy_number) + parts.last_gap
+  marks_text(parts.marks) + copy_number_text(parts.copy_number) + parts.last_gap
 }
 
 pub spec fn number_text(number: Number) -> [u8] { number.gap + number.digits }
@@ -72,8 +72,10 @@ pub spec fn year_text(year: Year?) -> [u8] {
   if year is some(part) { number_text(part.number) + part.work_letters } else { [] }
 }
 
-pub spec fn volume_text(volume: Volume?) -> [u8] {
-  if volume is some(mark) { mark.gap + ['v', '.'] + number_text(mark.number) } else { [] }
+pub spec fn marks_text(marks: [Mark]) -> [u8] { marks.flat_map(mark => mark_text(mark)) }
+
+pub spec fn mark_text(mark: Mark) -> [u8] {
+  abbreviation_text(mark.name) + if mark.number is some(number) { number_text(number) } else { [] }
 }
 
 pub spec fn copy_number_text(copy_number: CopyNumber?) -> [u8] {
@@ -113,7 +115,7 @@ pub spec fn is_each_part_valid(parts: Spelling) -> Bool {
     and parts.cutters.size <= 3
     and (every cutter in parts.cutters { is_cutter(cutter) })
     and is_year(parts.year)
-    and is_volume(parts.volume)
+    and are_marks(parts.marks)
     and is_copy_number(parts.copy_number)
     and is_gap(parts.last_gap)
 }
@@ -147,8 +149,26 @@ pub spec fn are_work_letters(letters: [u8]) -> Bool {
   letters.size <= 2 and every c in letters { 'a' <= c <= 'z' }
 }
 
-pub spec fn is_volume(volume: Volume?) -> Bool {
-  volume is not some(mark) or (is_gap(mark.gap) and is_number(mark.number))
+// No kind is repeated.
+pub spec fn are_marks(marks: [Mark]) -> Bool {
+  (every mark in marks { is_mark(mark) }) and every later in 0..marks.size {
+    every at in 0..later { kind(marks[at]) != kind(marks[later]) }
+  }
+}
+
+pub spec fn is_mark(mark: Mark) -> Bool {
+  is_gap(mark.name.gap)
+    and kind(mark) >= 0
+    and if mark.number is some(number) { is_number(number) } else { mark.name.word == "suppl" }
+}
+
+// The place of a mark's kind in the shelving order, or -1 if its word isn't a mark's.
+pub spec fn kind(mark: Mark) -> Int {
+  word = mark.name.word
+  if word == "v" or word == "vol" { return 0 }
+  if word == "no" { return 1 }
+  if word == "pt" { return 2 }
+  if word == "suppl" { 3 } else { -1 }
 }
 
 pub spec fn is_copy_number(copy_number: CopyNumber?) -> Bool {
@@ -177,8 +197,8 @@ pub spec fn compare(a: Spelling, b: Spelling) -> Int {
   if by_cutters != 0 { return by_cutters }
   by_year = compare_years(a.year, b.year)
   if by_year != 0 { return by_year }
-  by_volume = compare_if_present(a.volume?.number, b.volume?.number)
-  if by_volume != 0 { return by_volume }
+  by_marks = compare_marks(a.marks, b.marks)
+  if by_marks != 0 { return by_marks }
   compare_if_present(a.copy_number?.number, b.copy_number?.number)
 }
 
@@ -208,6 +228,17 @@ pub spec fn compare_years(a: Year?, b: Year?) -> Int {
   by_number = compare_if_present(a?.number, b?.number)
   if by_number != 0 { return by_number }
   compare_letters(a?.work_letters else [], b?.work_letters else [])
+}
+
+pub spec fn compare_marks(a: [Mark], b: [Mark]) -> Int {
+  if a.is_empty() or b.is_empty() { return a.size - b.size }
+  by_first = compare_mark(a[0], b[0])
+  if by_first != 0 { by_first } else { compare_marks(a[1..], b[1..]) }
+}
+
+pub spec fn compare_mark(a: Mark, b: Mark) -> Int {
+  if kind(a) != kind(b) { return kind(a) - kind(b) }
+  compare_if_present(a.number, b.number)
 }
 
 // A missing part goes first.

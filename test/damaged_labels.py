@@ -10,22 +10,30 @@ from fractions import Fraction
 GAP = r"[ \t]*"
 WORK = r"(?:[a-z]{1,2}(?![^ \t]))?"
 CUTTER = rf"{GAP}(?:\.{GAP})?([A-Z])([0-9]+)({WORK})"
+KINDS = {"v": 1, "vol": 1, "no": 2, "pt": 3, "suppl": 4}
+MARK = rf"{GAP}(v|vol|no|pt|suppl)\.(?:{GAP}([0-9]+))?"
 LABEL = re.compile(
     rf"{GAP}(?P<letters>[A-Z]{{1,3}}){GAP}(?P<number>[0-9]{{1,4}}(?:\.[0-9]+)?)"
     rf"(?P<cutters>(?:{CUTTER}){{0,3}})"
     rf"(?:[ \t]+(?P<year>[0-9]{{4}})(?P<work>{WORK}))?"
-    rf"(?:{GAP}v\.{GAP}(?P<volume>[0-9]+))?"
+    rf"(?P<marks>(?:{MARK})*)"
     rf"(?:{GAP}c\.{GAP}(?P<copy>[0-9]+))?{GAP}"
 )
 
 # Spaces, dots and zeros are the damage that can change what a label means.
 DAMAGE = ["", " ", "\t", ".", "0", "5", "B", "v", "\r", "\f"]
 SAMPLES = ["QA70.05 .B30 C4 2004 v.10", "E184.A1", "Z1 2000", "Z1 v.2", "G1.N4 P2S7", "KFN5999"]
-SAMPLES += ["Z1 c.2", "Z1.A50x B2 1990c c.2"]
+SAMPLES += ["Z1 c.2", "Z1.A50x B2 1990c c.2", "Z1 no.5vol.2 pt.1", "Z1 v.2 suppl. c.5"]
 
 
 def optional(digits):
     return [int(digits)] if digits else []
+
+
+def value_of_mark(word, number):
+    if not number and word != "suppl":
+        return None
+    return KINDS[word], optional(number)
 
 
 def value_of(label):
@@ -34,12 +42,15 @@ def value_of(label):
     if not match:
         return None
     cutters = re.findall(CUTTER, match["cutters"])
+    marks = [value_of_mark(*mark) for mark in re.findall(MARK, match["marks"])]
+    if None in marks or len({mark[0] for mark in marks}) < len(marks):
+        return None
     return (
         match["letters"],
         Fraction(match["number"]),
         [(letter, Fraction("0." + digits), work) for letter, digits, work in cutters],
         [int(match["year"]), match["work"]] if match["year"] else [],
-        optional(match["volume"]),
+        marks,
         optional(match["copy"]),
     )
 

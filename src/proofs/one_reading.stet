@@ -17,41 +17,23 @@ proof fn split_undoes_text(parts: Spelling) {
   split_keeps_parts(parts, [])
 }
 
-// Text that follows a label leaves its parts as they are, and can only add some at the end.
+// Text that follows a label leaves its parts as they are, or else makes one that goes after it.
 proof fn split_keeps_parts(parts: Spelling, more: [u8]) {
   require spelling.is_valid(parts), ends_number(more)
 
   spec cut = split(spelling.text(parts) + more)
   spec rest = parts.last_gap + more
-  spec from_volume = if parts.year is none { after_year(after_cutters(rest)) } else { rest }
-  claim cut
-    == if parts.volume is not none {
-      Spelling { ..parts, last_gap: rest }
-    } else if parts.year is not none {
-      Spelling { ..parts, volume: first_volume(rest), last_gap: after_volume(rest) }
-    } else {
-      Spelling {
-        ..parts,
-        cutters: parts.cutters + first_cutters(rest),
-        year: first_year(after_cutters(rest)),
-        volume: first_volume(from_volume),
-        last_gap: after_volume(from_volume),
-      }
-    }
+  claim cut == Spelling { ..parts, last_gap: rest }
+    or (not more.is_empty() and spelling.compare(parts, cut) < 0)
 
-  volume_on = spelling.volume_text(parts.volume) + rest
-  year_on = spelling.year_text(parts.year) + volume_on
+  marks_on = spelling.text_after_year(parts) + more
+  year_on = spelling.year_text(parts.year) + marks_on
   cutters_on = spelling.cutters_text(parts.cutters) + year_on
   decimals_on = spelling.decimals_text(parts.decimals) + cutters_on
   whole_on = spelling.number_text(parts.whole) + decimals_on
   prove spelling.text(parts) + more == parts.gap + (parts.letters + whole_on)
 
-  if parts.volume is some(mark) { volume_reads_back(mark, rest) } else { prove volume_on == rest }
-  if parts.year is some(year) {
-    year_reads_back(year, volume_on)
-  } else {
-    prove year_on == volume_on
-  }
+  if parts.year is some(year) { year_reads_back(year, marks_on) } else { prove year_on == marks_on }
 
   cutters_read_back(parts.cutters, year_on)
   decimals_read_back(parts.decimals, cutters_on)
@@ -73,19 +55,9 @@ proof fn number_reads_back_before(number: spelling.Number, rest: [u8]) {
 
   spec text = spelling.number_text(number) + rest
   claim first_number(text) == number and after_number(text) == rest
-  claim has_year(text) and not starts_in(text, capitals)
+  claim has_number(text) and not starts_in(text, capitals)
 
   run_reads_back(number.gap, number.digits + rest, blanks)
-}
-
-proof fn volume_reads_back(mark: spelling.Volume, rest: [u8]) {
-  require spelling.is_volume(mark), ends_number(rest)
-
-  spec text = spelling.volume_text(mark) + rest
-  claim first_volume(text) == mark and after_volume(text) == rest
-  claim ends_number(text) and not has_year(text) and not has_cutter(text)
-
-  number_reads_back_before(mark.number, rest)
 }
 
 proof fn year_reads_back(year: spelling.Year, rest: [u8]) {

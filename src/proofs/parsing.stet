@@ -9,6 +9,8 @@ spec fn past(text: [u8], set: AsciiSet) -> [u8] { text[text.skip(0, set)..] }
 
 spec fn starts_in(text: [u8], set: AsciiSet) -> Bool { text.size > 0 and set.has(text[0]) }
 
+spec fn has_number(text: [u8]) -> Bool { past(text, blanks).first() is some('0'..='9') }
+
 spec fn first_number(text: [u8]) -> spelling.Number {
   spelling.Number { gap: run(text, blanks), digits: run(past(text, blanks), digits) }
 }
@@ -77,29 +79,13 @@ spec fn after_cutters(text: [u8]) -> [u8] {
   if has_cutter(text) { after_cutters(after_cutter(text)) } else { text }
 }
 
-spec fn has_year(text: [u8]) -> Bool { past(text, blanks).first() is some('0'..='9') }
-
 spec fn first_year(text: [u8]) -> spelling.Year? {
-  if not has_year(text) { return none }
+  if not has_number(text) { return none }
   spelling.Year { number: first_number(text), work_letters: first_work_letters(after_number(text)) }
 }
 
 spec fn after_year(text: [u8]) -> [u8] {
-  if has_year(text) { after_work_letters(after_number(text)) } else { text }
-}
-
-spec fn has_volume(text: [u8]) -> Bool {
-  rest = past(text, blanks)
-  rest.size >= 2 and rest[0] == 'v' and rest[1] == '.'
-}
-
-spec fn first_volume(text: [u8]) -> spelling.Volume? {
-  if not has_volume(text) { return none }
-  spelling.Volume { gap: run(text, blanks), number: first_number(past(text, blanks)[2..]) }
-}
-
-spec fn after_volume(text: [u8]) -> [u8] {
-  if has_volume(text) { after_number(past(text, blanks)[2..]) } else { text }
+  if has_number(text) { after_work_letters(after_number(text)) } else { text }
 }
 
 spec fn from_dot(text: [u8]) -> [u8] { past(past(text, blanks), lower_case) }
@@ -118,6 +104,35 @@ spec fn first_abbreviation(text: [u8]) -> spelling.Abbreviation {
 
 spec fn after_abbreviation(text: [u8]) -> [u8] {
   if from_dot(text).first() is some('.') { from_dot(text)[1..] } else { from_dot(text) }
+}
+
+spec fn has_mark(text: [u8]) -> Bool { spelling.kind(first_mark(text)) >= 0 }
+
+spec fn first_mark(text: [u8]) -> spelling.Mark {
+  rest = after_abbreviation(text)
+  spelling.Mark {
+    name: first_abbreviation(text),
+    number: if has_number(rest) { first_number(rest) } else { none },
+  }
+}
+
+spec fn after_mark(text: [u8]) -> [u8] {
+  claim if has_mark(text) { result.size < text.size }
+
+  rest = after_abbreviation(text)
+  if has_number(rest) { after_number(rest) } else { rest }
+}
+
+spec fn first_marks(text: [u8]) -> [spelling.Mark] {
+  decreases text.size
+
+  if has_mark(text) { [first_mark(text)] + first_marks(after_mark(text)) } else { [] }
+}
+
+spec fn after_marks(text: [u8]) -> [u8] {
+  decreases text.size
+
+  if has_mark(text) { after_marks(after_mark(text)) } else { text }
 }
 
 spec fn has_copy_number(text: [u8]) -> Bool { first_abbreviation(text).word == "c" }
@@ -139,8 +154,8 @@ spec fn split(label: [u8]) -> Spelling {
   from_decimals = after_number(from_whole)
   from_cutters = after_decimals(from_decimals)
   from_year = after_cutters(from_cutters)
-  from_volume = after_year(from_year)
-  from_copy_number = after_volume(from_volume)
+  from_marks = after_year(from_year)
+  from_copy_number = after_marks(from_marks)
   Spelling {
     gap: run(label, blanks),
     letters: run(past(label, blanks), capitals),
@@ -148,7 +163,7 @@ spec fn split(label: [u8]) -> Spelling {
     decimals: first_decimals(from_decimals),
     cutters: first_cutters(from_cutters),
     year: first_year(from_year),
-    volume: first_volume(from_volume),
+    marks: first_marks(from_marks),
     copy_number: first_copy_number(from_copy_number),
     last_gap: after_copy_number(from_copy_number),
   }
@@ -169,21 +184,16 @@ proof fn split_loses_nothing(label: [u8]) {
   from_decimals = after_number(from_whole)
   from_cutters = after_decimals(from_decimals)
   from_year = after_cutters(from_cutters)
-  from_volume = after_year(from_year)
+  from_marks = after_year(from_year)
   prove label == run(label, blanks) + run(past(label, blanks), capitals) + from_whole
   number_loses_nothing(from_whole)
   prove from_decimals == spelling.decimals_text(first_decimals(from_decimals)) + from_cutters
   cutters_lose_nothing(from_cutters)
-  prove from_year == spelling.year_text(first_year(from_year)) + from_volume
-  volume_loses_nothing(from_volume)
+  prove from_year == spelling.year_text(first_year(from_year)) + from_marks
 }
 
 proof fn number_loses_nothing(text: [u8]) {
   claim text == spelling.number_text(first_number(text)) + after_number(text)
-}
-
-proof fn volume_loses_nothing(text: [u8]) {
-  claim text == spelling.volume_text(first_volume(text)) + after_volume(text)
 }
 
 proof fn cutter_loses_nothing(text: [u8]) {

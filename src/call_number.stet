@@ -16,6 +16,7 @@ const max_cutters = 3
 const max_work_letters = 2
 const year_digits = 4
 const absent = -1
+const no_letter: u8 = 0
 
 // A whole number that a label may have, or else `absent`, which goes before any of them.
 type OptionalNumber = Int where it >= absent
@@ -39,7 +40,13 @@ table Kind   | word: Str {
 // A variant can't be compared with `<`, so a mark holds its kind's position in `Kind.all`.
 type KindIndex = Int where 0 <= it < 4
 
-type Mark { kind: KindIndex, number: OptionalNumber }
+// `range_end` is compared before `letter`, so the order is "v.4", "v.4A" and then "v.4-6".
+type Mark {
+  kind: KindIndex,
+  number: OptionalNumber = absent,
+  range_end: OptionalNumber = absent,
+  letter: u8 = no_letter,
+}
 
 Mark is Ordered
 
@@ -100,6 +107,7 @@ pub table Unreadable | message: Str {
   bad_volume         | "the volume mark has no number"
   bad_mark           | "a mark that needs a number has none"
   repeated_mark      | "a kind of mark is repeated"
+  bad_range          | "a range doesn't rise from its first number to its second"
   bad_copy_number    | "the copy number is missing"
   number_too_large   | "a number is too large"
   extra_text         | "a part is unknown or out of place"
@@ -175,7 +183,17 @@ spec fn means_marks(written: [spelling.Mark], marks: [Mark]) -> Bool {
 }
 
 spec fn means_mark(written: spelling.Mark, mark: Mark) -> Bool {
-  mark.kind == spelling.kind(written) and means_number(written.number, mark.number)
+  mark.kind == spelling.kind(written)
+    and means_number(written.number, mark.number)
+    and means_suffix(written.suffix, mark.range_end, mark.letter)
+}
+
+spec fn means_suffix(written: spelling.Suffix, range_end: Int, letter: u8) -> Bool {
+  match written {
+    :plain => range_end == absent and letter == no_letter
+    :letter(capital) => range_end == absent and letter == capital
+    :range(end) => range_end == value_of_digits(end, 10) and letter == no_letter
+  }
 }
 
 spec fn means_cutters(written: [spelling.Cutter], cutters: [Cutter]) -> Bool {
@@ -320,11 +338,34 @@ fn read_mark(edit scanner: Scanner, kind: Kind) -> Mark {
     match kind {
       :volume => fail Unreadable.bad_volume
       :number | :part => fail Unreadable.bad_mark
-      :supplement => return Mark { kind: Int(kind), number: absent }
+      :supplement => return Mark { kind: Int(kind) }
     }
   }
 
-  Mark { kind: Int(kind), number: whole_number_of(read_run(edit scanner, digits)) }
+  number = whole_number_of(read_run(edit scanner, digits))
+  (range_end, letter) = read_suffix(edit scanner, number)
+  Mark { kind: Int(kind), number, range_end, letter }
+}
+
+// Returns the end of the range that a mark's `number` starts, and the letter that follows it. At
+// most one of them is there.
+fn read_suffix(edit scanner: Scanner, number: Int) -> (OptionalNumber, u8) {
+  spec suffix = first_suffix(old scanner.rest)
+  claim succeeds == spelling.is_suffix(suffix, number)
+  claim if succeeds {
+    means_suffix(suffix, result.0, result.1) and scanner.rest == after_suffix(old scanner.rest)
+  }
+
+  if scanner.rest.get(0) is some(letter) and capitals.has(letter) {
+    _ = scanner.next()
+    return (absent, letter)
+  }
+
+  if scanner.rest.bytes is not ['-', '0'..='9', ..] { return (absent, no_letter) }
+  _ = scanner.eat("-")
+  range_end = whole_number_of(scanner.eat_while(digits))
+  if range_end <= number { fail Unreadable.bad_range }
+  (range_end, no_letter)
 }
 
 fn read_copy_number(edit scanner: Scanner) -> OptionalNumber {
@@ -387,6 +428,8 @@ CallNumber is Shown {
     for mark in @marks {
       label.add(" {Kind.all[mark.kind].word}.")
       if mark.number != absent { label.add("{mark.number}") }
+      if mark.range_end != absent { label.add("-{mark.range_end}") }
+      if mark.letter != no_letter { label.add("{Char(mark.letter)}") }
     }
 
     if @copy_number != absent { label.add(" c.{@copy_number}") }

@@ -1,14 +1,18 @@
 fn tidied(label: Str) -> Text { "{parse(label)}" }
 
 test "every part of a label is read" {
-  expect parse("QA76.5 .B35x 2004ab v.2 suppl. c.3") == CallNumber {
+  expect parse("QA76.5 .B35x 2004ab v.2-5 no.4A suppl. c.3") == CallNumber {
     class_letters: "QA",
     class_whole: 76,
     class_fraction: "5",
     cutters: [Cutter { letter: 'B', fraction: "35", work_letters: "x" }],
     year: 2004,
     year_letters: "ab",
-    marks: [Mark { kind: 0, number: 2 }, Mark { kind: 3, number: absent }],
+    marks: [
+      Mark { kind: 0, number: 2, range_end: 5 },
+      Mark { kind: 1, number: 4, letter: 'A' },
+      Mark { kind: 3 },
+    ],
     copy_number: 3,
   }
 }
@@ -108,6 +112,23 @@ test "a mark is spelled exactly, is given once, and has a number unless it's a s
   expect_unreadable(:number_too_large, ["QA76 no.9223372036854775808"])
 }
 
+test "a mark's number may have a capital letter, or be a range that rises" {
+  label = each("QA76 v.4A", "QA76 v.4-6", "QA76 no.9-10 pt.0Z suppl.0-9223372036854775807 c.1")
+  expect tidied(label) == label
+}
+
+expect tidied("QA76v. 04Ano.009-010c.2") == "QA76 v.4A no.9-10 c.2"
+
+test "a mark's number has no space inside, and no other form" {
+  expect_unreadable(:extra_text, [
+    "QA76 v.4 A", "QA76 v.4a", "QA76 v.4AB", "QA76 v.4A5", "QA76 suppl.A",
+  ])
+  expect_unreadable(:extra_text, ["QA76 v.1 - 2", "QA76 v.1- 2", "QA76 v.1 -2", "QA76 v.1-"])
+  expect_unreadable(:extra_text, ["QA76 v.1A-2", "QA76 v.1-2A", "QA76 v.1-2-3", "QA76 suppl.-2"])
+  expect_unreadable(:bad_range, ["QA76 v.3-3", "QA76 v.3-03", "QA76 no.10-9", "QA76 suppl.0-0"])
+  expect_unreadable(:number_too_large, ["QA76 v.1-9223372036854775808"])
+}
+
 test "a copy number is a plain whole number that ends the label" {
   for label in ["QA76 1990c.2", "QA76 1990 c.2", "QA76 1990\tc. \t02 "] {
     expect tidied(label) == "QA76 1990 c.2"
@@ -152,7 +173,7 @@ fn significant_bytes(label: Str) -> List<u8> {
 }
 
 test "a damaged label is either unreadable, or read with nothing added or dropped" {
-  var damaged = copy "QA76.5 .B35 C4 2004 v.2".bytes
+  var damaged = copy each("QA76.5 .B35 C4 2004 v.2", "Q1 .B3x 1990ab no.4A pt.2-5 suppl. c.3").bytes
   at = each(0..damaged.size)
   for byte in 0..128 {
     damaged[at] = u8(byte)
@@ -172,13 +193,24 @@ const shelving_order: List<Text> = [
   "QA76.45", "QA76.5", "QA76.5 .A1", "QA100", "QAA1", "QB1",
 ]
 
-test "labels compare in shelving order" {
-  for i, left in shelving_order {
-    for j, right in shelving_order {
+fn expect_strict_order(labels: [Text]) {
+  for i, left in labels {
+    for j, right in labels {
       expect (parse(left) < parse(right)) == (i < j)
       expect (parse(left) == parse(right)) == (i == j)
     }
   }
+}
+
+test "labels compare in shelving order" { expect_strict_order(shelving_order) }
+
+test "copy numbers, marks and work letters compare in shelving order" {
+  endings = [
+    "", "c.2", "v.1", "v.1 c.2", "v.1 no.2", "v.1 pt.1", "v.1 suppl.", "v.1A", "v.1B", "v.1-2",
+    "v.1-10", "v.2", "no.1", "pt.1", "pt.1 v.2", "suppl.", "suppl.1", "1990", "1990 c.2", "1990a",
+    "1990ab", "1990c",
+  ]
+  expect_strict_order(endings.map(ending => "QA1 {ending}".trim_end()))
 }
 
 expect parse("QA076.50 .B350 v.02") == parse("QA76.5.B35 v.2")
@@ -220,6 +252,15 @@ table MarkWord | text: Str | place: Int {
   suppl        | "suppl."  | 4
 }
 
+table MarkSuffix | text: Str | place: Int {
+  plain          | ""        | 0
+  a              | "A"       | 1
+  z              | "Z"       | 2
+  short_range    | "-20"     | 3
+  padded_range   | "-020"    | 3
+  long_range     | "-100"    | 4
+}
+
 type SampleCutters = List<(Bool, Decimals, WorkLetters)> where it.size <= 3
 
 data Sample {
@@ -228,7 +269,7 @@ data Sample {
   decimals: Decimals?,
   cutters: SampleCutters,
   year: (Whole, WorkLetters)?,
-  marks: List<(MarkWord, Whole?)>,
+  marks: List<(MarkWord, (Whole, MarkSuffix)?)>,
   copy_number: Whole?,
 }
 
@@ -254,8 +295,11 @@ fn Sample.parts(self) -> List<Part> {
   for (word, number) in @marks {
     if places.has(word.place) or (number is none and word is not :suppl) { continue }
     places.add(word.place)
-    digits = if number is some(whole) { "{whole.value}" } else { "" }
-    parts.push(("{word.text}{digits}", [1, word.place, number?.value else -1, 0]))
+    parts.push(match number {
+      some((whole, suffix)) =>
+        ("{word.text}{whole.value}{suffix.text}", [1, word.place, whole.value, suffix.place])
+      none => (word.text, [1, word.place, -1, 0])
+    })
   }
 
   if @copy_number is some(number) { parts.push(("c.{number.value}", [0, number.value, 0, 0])) }
@@ -278,6 +322,11 @@ test "labels compare as their parts' values do" (a: Sample, b: Sample) {
   for other in [b, same_class, same_cutters, same_year, same_first_mark, same_marks] {
     expect_order_of_model(a.parts(), other.parts())
   }
+}
+
+test "a printed label reads back as equal" (sample: Sample) {
+  number = parse(sample.parts().map(part => part.0).join(" "))
+  expect parse("{number}") == number
 }
 
 test "a label goes before any that extends it" (sample: Sample) {

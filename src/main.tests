@@ -135,6 +135,60 @@ test "work letters count after their own digits, and before any later part" with
   })
 }
 
+test "a journal's volumes, issues and supplement are sorted" with scenarios {
+  input = """
+    QA1 .A5 suppl.
+    QA1 .A5 v.2 no.9
+    QA1 .A5 v.2 no.10
+    QA1 .A5 vol.3
+    QA1 .A5 v.10
+    QA1 .A5 v.1-2
+
+    """
+
+  stdout = """
+    1. Move QA1 .A5 v.1-2 from position 6 to 1, at the left end.
+    2. Move QA1 .A5 suppl. from position 2 to 6, just after QA1 .A5 v.10.
+    6 books, 0 unreadable, 2 moves.
+
+    """
+
+  with_tool(() => {
+    expect run_command("", input: input) == CommandResult { stdout }
+  })
+}
+
+test "malformed marks, work letters and copy numbers are reported" with scenarios {
+  input = """
+    QA9
+    QA76 v.2 vol.3
+    QA76 c.2 v.1
+    QA76 v.3-3
+    QA76 no.
+    QA76 1990bv.2
+    QA76 c.2A
+    QA100
+    QA1 pt.1
+
+    """
+
+  stdout = """
+    Can't read "QA76 v.2 vol.3" at position 2 (line 2): a kind of mark is repeated.
+    Can't read "QA76 c.2 v.1" at position 3 (line 3): a part is unknown or out of place.
+    Can't read "QA76 v.3-3" at position 4 (line 4): a range doesn't rise from its first number to its second.
+    Can't read "QA76 no." at position 5 (line 5): a mark that needs a number has none.
+    Can't read "QA76 1990bv.2" at position 6 (line 6): a part is unknown or out of place.
+    Can't read "QA76 c.2A" at position 7 (line 7): a part is unknown or out of place.
+    1. Move QA1 pt.1 from position 9 to 1, at the left end.
+    9 books, 6 unreadable, 1 move.
+
+    """
+
+  with_tool(() => {
+    expect run_command("", input: input) == CommandResult { exit_code: 1, stdout }
+  })
+}
+
 const numbered_copies = "QA76 c.10\nQA76\nQA76 c.2\nQA76 c.3\nQA76 v.1\nQA100\nQA9 c.2\n"
 
 test "copies are put in the order of their numbers" with scenarios {

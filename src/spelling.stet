@@ -25,8 +25,11 @@ pub spec data Cutter {
 }
 
 pub spec data Year { number: Number, work_letters: [u8] }
-pub spec data Mark { name: Abbreviation, number: Number? }
+pub spec data Mark { name: Abbreviation, number: Number?, suffix: Suffix }
 pub spec data CopyNumber { name: Abbreviation, number: Number }
+
+// What directly follows a mark's whole number. A range has the digits after its hyphen.
+pub spec type Suffix = plain | letter(u8) | range([u8])
 
 // A word that's followed by a dot.
 pub spec data Abbreviation { gap: [u8], word: [u8] }
@@ -75,7 +78,16 @@ pub spec fn year_text(year: Year?) -> [u8] {
 pub spec fn marks_text(marks: [Mark]) -> [u8] { marks.flat_map(mark => mark_text(mark)) }
 
 pub spec fn mark_text(mark: Mark) -> [u8] {
-  abbreviation_text(mark.name) + if mark.number is some(number) { number_text(number) } else { [] }
+  number = mark.number else return abbreviation_text(mark.name)
+  abbreviation_text(mark.name) + number_text(number) + suffix_text(mark.suffix)
+}
+
+pub spec fn suffix_text(suffix: Suffix) -> [u8] {
+  match suffix {
+    :plain => []
+    :letter(letter) => [letter]
+    :range(end) => ['-'] + end
+  }
 }
 
 pub spec fn copy_number_text(copy_number: CopyNumber?) -> [u8] {
@@ -159,7 +171,19 @@ pub spec fn are_marks(marks: [Mark]) -> Bool {
 pub spec fn is_mark(mark: Mark) -> Bool {
   is_gap(mark.name.gap)
     and kind(mark) >= 0
-    and if mark.number is some(number) { is_number(number) } else { mark.name.word == "suppl" }
+    and if mark.number is some(number) {
+      is_number(number) and is_suffix(mark.suffix, value(number))
+    } else {
+      mark.name.word == "suppl" and mark.suffix is :plain
+    }
+}
+
+pub spec fn is_suffix(suffix: Suffix, first: Int) -> Bool {
+  match suffix {
+    :plain => true
+    :letter(letter) => 'A' <= letter <= 'Z'
+    :range(end) => is_number(Number { gap: [], digits: end }) and value_of_digits(end, 10) > first
+  }
 }
 
 // The place of a mark's kind in the shelving order, or -1 if its word isn't a mark's.
@@ -238,7 +262,19 @@ pub spec fn compare_marks(a: [Mark], b: [Mark]) -> Int {
 
 pub spec fn compare_mark(a: Mark, b: Mark) -> Int {
   if kind(a) != kind(b) { return kind(a) - kind(b) }
-  compare_if_present(a.number, b.number)
+  by_number = compare_if_present(a.number, b.number)
+  if by_number != 0 { by_number } else { compare_suffixes(a.suffix, b.suffix) }
+}
+
+// The plain number goes first, then lettered ones, and then ranges.
+pub spec fn compare_suffixes(a: Suffix, b: Suffix) -> Int {
+  match (a, b) {
+    (:plain, :plain) => 0
+    (:letter(left), :letter(right)) => Int(left) - Int(right)
+    (:range(left), :range(right)) => value_of_digits(left, 10) - value_of_digits(right, 10)
+    (:plain, _) | (_, :range(_)) => -1
+    else => 1
+  }
 }
 
 // A missing part goes first.

@@ -11,7 +11,7 @@ GAP = r"[ \t]*"
 WORK = r"(?:[a-z]{1,2}(?![^ \t]))?"
 CUTTER = rf"{GAP}(?:\.{GAP})?([A-Z])([0-9]+)({WORK})"
 KINDS = {"v": 1, "vol": 1, "no": 2, "pt": 3, "suppl": 4}
-MARK = rf"{GAP}(v|vol|no|pt|suppl)\.(?:{GAP}([0-9]+))?"
+MARK = rf"{GAP}(v|vol|no|pt|suppl)\.(?:{GAP}([0-9]+)(?:([A-Z])|-([0-9]+))?)?"
 LABEL = re.compile(
     rf"{GAP}(?P<letters>[A-Z]{{1,3}}){GAP}(?P<number>[0-9]{{1,4}}(?:\.[0-9]+)?)"
     rf"(?P<cutters>(?:{CUTTER}){{0,3}})"
@@ -21,19 +21,20 @@ LABEL = re.compile(
 )
 
 # Spaces, dots and zeros are the damage that can change what a label means.
-DAMAGE = ["", " ", "\t", ".", "0", "5", "B", "v", "\r", "\f"]
+DAMAGE = ["", " ", "\t", ".", "0", "5", "B", "v", "-", "\r", "\f"]
 SAMPLES = ["QA70.05 .B30 C4 2004 v.10", "E184.A1", "Z1 2000", "Z1 v.2", "G1.N4 P2S7", "KFN5999"]
-SAMPLES += ["Z1 c.2", "Z1.A50x B2 1990c c.2", "Z1 no.5vol.2 pt.1", "Z1 v.2 suppl. c.5"]
+SAMPLES += ["Z1 c.2", "Z1.A50x B2 1990c c.2", "Z1 no.5vol.2 pt.1", "Z1 v.2 suppl. c.5", "Z1 v.5B no.4-5"]
 
 
 def optional(digits):
     return [int(digits)] if digits else []
 
 
-def value_of_mark(word, number):
-    if not number and word != "suppl":
+def value_of_mark(word, number, letter, range_end):
+    if (not number and word != "suppl") or (range_end and int(range_end) <= int(number)):
         return None
-    return KINDS[word], optional(number)
+    suffix = (2, int(range_end)) if range_end else (1, letter) if letter else (0,)
+    return KINDS[word], optional(number), suffix
 
 
 def value_of(label):

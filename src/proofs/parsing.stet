@@ -106,6 +106,20 @@ spec fn after_abbreviation(text: [u8]) -> [u8] {
   if from_dot(text).first() is some('.') { from_dot(text)[1..] } else { from_dot(text) }
 }
 
+spec fn has_range(text: [u8]) -> Bool {
+  text.size >= 2 and text[0] == '-' and '0' <= text[1] <= '9'
+}
+
+spec fn first_suffix(text: [u8]) -> spelling.Suffix {
+  if starts_in(text, capitals) { return :letter(text[0]) }
+  if has_range(text) { :range(run(text[1..], digits)) } else { :plain }
+}
+
+spec fn after_suffix(text: [u8]) -> [u8] {
+  if starts_in(text, capitals) { return text[1..] }
+  if has_range(text) { past(text[1..], digits) } else { text }
+}
+
 spec fn has_mark(text: [u8]) -> Bool { spelling.kind(first_mark(text)) >= 0 }
 
 spec fn first_mark(text: [u8]) -> spelling.Mark {
@@ -113,6 +127,7 @@ spec fn first_mark(text: [u8]) -> spelling.Mark {
   spelling.Mark {
     name: first_abbreviation(text),
     number: if has_number(rest) { first_number(rest) } else { none },
+    suffix: if has_number(rest) { first_suffix(after_number(rest)) } else { :plain },
   }
 }
 
@@ -120,7 +135,7 @@ spec fn after_mark(text: [u8]) -> [u8] {
   claim if has_mark(text) { result.size < text.size }
 
   rest = after_abbreviation(text)
-  if has_number(rest) { after_number(rest) } else { rest }
+  if has_number(rest) { after_suffix(after_number(rest)) } else { rest }
 }
 
 spec fn first_marks(text: [u8]) -> [spelling.Mark] {

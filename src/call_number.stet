@@ -65,6 +65,11 @@ pub type CallNumber {
 
 CallNumber is Ordered
 
+// Labels that differ only in their copy numbers, or in having one, are equal after this.
+pub fn CallNumber.without_copy_number(take self) -> CallNumber {
+  CallNumber { ..self, copy_number: absent }
+}
+
 // Labels that are read compare just as the spec orders what's written on them.
 pub proof fn order_is_the_specs(a: Spelling, a_label: Str, b: Spelling, b_label: Str) {
   require spelling.spells(a, a_label), spelling.spells(b, b_label)
@@ -73,6 +78,13 @@ pub proof fn order_is_the_specs(a: Spelling, a_label: Str, b: Spelling, b_label:
   claim (parse(a_label) <= parse(b_label)) == (spelling.compare(a, b) <= 0)
 
   fields_compare_as_written(a, b, parse(a_label), parse(b_label))
+}
+
+// Dropping a copy number gives just what's read from the label with that part left off.
+pub proof fn copy_number_is_left_off(parts: Spelling, label: Str, shorter: Str) {
+  require spelling.spells(parts, label),
+    shorter == spelling.text(Spelling { ..parts, copy_number: none })
+  claim parse(label).without_copy_number() == parse(shorter)
 }
 
 // A label goes before any that extends it. This is about the text alone, so a slip in

@@ -1,4 +1,4 @@
-// shelf-order [FILE]
+// shelf-order [--ignore-copy-numbers] [FILE]
 //
 // Reads a scan of a shelf, and prints the fewest moves that put it in order.
 must not panic
@@ -11,7 +11,8 @@ import ./report { Scan }
 // Prints the fewest moves that put a shelf in order. The scan has one call number on each line,
 // from left to right. Positions count from 1, on the shelf as it stands at each move.
 data Options {
-  file: cli.FileOrDash?,  // the scan, or standard input if it's left out
+  file: cli.FileOrDash?,      // the scan, or standard input if it's left out
+  ignore_copy_numbers: Bool,  // let labels that differ only in a copy number stand in any order
 }
 
 Options is cli.Cli { file as "FILE" }
@@ -19,12 +20,15 @@ Options is cli.Cli { file as "FILE" }
 fn read_scan(file: cli.FileOrDash?) -> Scan { Scan.of(io.reader_or_stdin(file?.path()).read_all()) }
 
 fn main() -> u8 {
-  // Once it has read a scan, it prints that scan's report and nothing else, or exits with 3. It
-  // exits with 1 just when some label is unreadable.
-  claim every io.Reader.read_all(_, _) returned contents {
-    result == 3
-      or (io.printed() == Scan.of(contents).report().bytes
-        and result == if Scan.of(contents).unreadable_count() > 0 { 1 } else { 0 })
+  // Once it has read a scan, it prints that scan's report, with the option as it was given, and
+  // nothing else, or exits with 3. It exits with 1 just when some label is unreadable.
+  claim before io.Reader.read_all(_, _) { cli.read<Options> returned _ }
+  claim every cli.read<Options> returned options {
+    every io.Reader.read_all(_, _) returned contents {
+      result == 3
+        or (io.printed() == Scan.of(contents).report(options.ignore_copy_numbers).bytes
+          and result == if Scan.of(contents).unreadable_count() > 0 { 1 } else { 0 })
+    }
   }
 
   // It only gives up when something has failed.
@@ -39,7 +43,7 @@ fn main() -> u8 {
 
   options = cli.read<Options>("shelf-order") catch e { return cli.report(e) }
   scan = read_scan(options.file) catch e { return io.report(2, "shelf-order: {e}") }
-  io.with_stdout(add => add(scan.report())) catch e {
+  io.with_stdout(add => add(scan.report(options.ignore_copy_numbers))) catch e {
     return io.report(3, "shelf-order: the output is incomplete: {e}")
   }
 

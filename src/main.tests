@@ -185,7 +185,9 @@ test "malformed marks, work letters and copy numbers are reported" with scenario
     """
 
   with_tool(() => {
-    expect run_command("", input: input) == CommandResult { exit_code: 1, stdout }
+    for arguments in ["", "--ignore-copy-numbers"] {
+      expect run_command(arguments, input: input) == CommandResult { exit_code: 1, stdout }
+    }
   })
 }
 
@@ -201,6 +203,23 @@ test "copies are put in the order of their numbers" with scenarios {
 
   with_tool(() => {
     expect run_command("", input: numbered_copies) == CommandResult { stdout }
+  })
+}
+
+test "--ignore-copy-numbers lets copies stand in any order, and prints them as scanned"
+    with scenarios {
+  stdout = """
+    1. Move QA9 c.2 from position 7 to 1, at the left end.
+    7 books, 0 unreadable, 1 move.
+
+    """
+
+  with_tool(() => {
+    write_file("copies", numbered_copies)
+    expect run_command("--ignore-copy-numbers", input: numbered_copies) == CommandResult { stdout }
+    expect run_command("--ignore-copy-numbers copies") == CommandResult { stdout }
+    expect run_command("copies --ignore-copy-numbers") == CommandResult { stdout }
+    expect run_command("--help").stdout.contains("--ignore-copy-numbers")
   })
 }
 

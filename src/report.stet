@@ -95,8 +95,12 @@ pub fn Scan.unreadable_count(self) -> Int {
 }
 
 // Lists the unreadable labels first, since their positions are the ones before any move.
-pub fn Scan.report(self) -> Text {
-  spec planned = shelf.plan(labels_of(@books))
+pub fn Scan.report(self, ignore_copy_numbers: Bool = false) -> Text {
+  spec planned = if ignore_copy_numbers {
+    shelf.plan_ignoring_copy_numbers(labels_of(@books))
+  } else {
+    shelf.plan(labels_of(@books))
+  }
 
   // It has a line for each unreadable book, one for each planned move, the totals, and no more.
   claim result == complaints(@books) + instructions(@books, planned) + totals(@books, planned)
@@ -113,7 +117,13 @@ pub fn Scan.report(self) -> Text {
     report.add("{reason.message}.\n")
   }
 
-  moves = shelf.plan(@books.map(book => book.call_number()))
+  labels = @books.map(book => book.call_number())
+  moves = if ignore_copy_numbers {
+    shelf.plan_ignoring_copy_numbers(labels)
+  } else {
+    shelf.plan(labels)
+  }
+
   for at, move in moves {
     invariant report == complaints(@books) + instructions(@books, moves[..at])
 

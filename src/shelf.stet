@@ -52,6 +52,18 @@ pub fn plan(labels: [CallNumber?]) -> List<Move> {
   moves_around(labels.size, order, stays)
 }
 
+// Plans for a library that doesn't care which copy stands first. Labels that differ only in their
+// copy numbers, or in having one, are copies.
+pub fn plan_ignoring_copy_numbers(labels: [CallNumber?]) -> List<Move> {
+  // So all that's claimed of `plan` holds here too, of the labels without their copy numbers.
+  claim result == plan(labels.map(label => label?.without_copy_number()))
+
+  claim never panics
+  claim terminates
+
+  plan(labels.map(label => label?.without_copy_number()))
+}
+
 // The books from left to right, once the moves are made. An impossible move does nothing.
 pub spec fn after_moves(size: Int, moves: [Move]) -> [Int] {
   // No book is lost or doubled.

@@ -75,3 +75,29 @@ type FewValues = Int where 0 <= it <= 12
 test "the moves sort a longer shelf, with copies and unreadable labels" (shelf: List<FewValues>) {
   _ = follow_plan(shelf.map(value => Int(value)))
 }
+
+test "copy numbers only count if they aren't ignored" {
+  labels = labels_of("A1c.3 A1 ? A1c.2 A1v.1c.1")
+  expect plan(labels) == [Move { book: 0, from: 0, to: 3, after: 3 }]
+  expect plan_ignoring_copy_numbers(labels).is_empty()
+}
+
+test "ignoring copy numbers gives the moves for the shelf with them left off" (
+  books: List<(FewValues, FewValues?)>,
+) {
+  var numbered = List<CallNumber?>(), plain = List<CallNumber?>()
+  for (value, copy_number) in books {
+    label = if value == 0 {
+      "?"
+    } else {
+      "QA{value / 4}{["", " v.1", " suppl.", " 1990"][value % 4]}"
+    }
+
+    plain.push(label_of(label))
+    numbered.push(
+      label_of(if value > 0 and copy_number is some(number) { "{label}c.{number}" } else { label })
+    )
+  }
+
+  expect plan_ignoring_copy_numbers(numbered) == plan(plain)
+}

@@ -24,7 +24,7 @@ def new_book():
     if rng.random() < 0.01:
         return "QA7? .B3", None
     letters, number = rng.choice(["P", "Q", "QA", "Z"]), rng.choice([9, 76, 100])
-    label, cutters, year, volume = f"{letters}{number}", [], [], []
+    label, cutters, year, volume, copy = f"{letters}{number}", [], [], [], []
     if rng.random() < 0.5:
         digits, value = decimals()
         label += "." + digits
@@ -39,7 +39,10 @@ def new_book():
     if rng.random() < 0.5:
         volume = [rng.choice([2, 10])]
         label += f" v.{volume[0]}"
-    return label, (letters, number, cutters, year, volume)
+    if rng.random() < 0.5:
+        copy = [rng.choice([2, 10])]
+        label += f" c.{copy[0]}"
+    return label, (letters, number, cutters, year, volume, copy)
 
 
 def most_that_can_stay(values):
@@ -50,25 +53,32 @@ def most_that_can_stay(values):
     return len(ends)
 
 
-shelf = [new_book() for _ in range(BOOK_COUNT)]
-values = [value for _, value in shelf if value is not None]
-unreadable = [at + 1 for at, (_, value) in enumerate(shelf) if value is None]
-scan = "".join(label + "\n" for label, _ in shelf)
-run = subprocess.run([os.environ["PROGRAM"]], input=scan, capture_output=True, text=True)
-assert (run.returncode, run.stderr) == (1, ""), (run.returncode, run.stderr)
+def follow_moves(shelf, *options):
+    values = [value for _, value in shelf if value is not None]
+    unreadable = [at + 1 for at, (_, value) in enumerate(shelf) if value is None]
+    scan = "".join(label + "\n" for label, _ in shelf)
+    run = subprocess.run([os.environ["PROGRAM"], *options], input=scan, capture_output=True, text=True)
+    assert (run.returncode, run.stderr) == (1, ""), (run.returncode, run.stderr)
 
-*lines, summary = run.stdout.splitlines()
-for position, line in zip(unreadable, lines):
-    assert line.startswith(f"Can't read \"QA7? .B3\" at position {position} "), line
+    *lines, summary = run.stdout.splitlines()
+    for position, line in zip(unreadable, lines):
+        assert line.startswith(f"Can't read \"QA7? .B3\" at position {position} "), line
 
-moves = lines[len(unreadable) :]
-for line in moves:
-    label, source, target, neighbor = MOVE.fullmatch(line).groups()
-    book, at = shelf.pop(int(source) - 1), int(target) - 1
-    assert book[0] == label and book[1] is not None, line
-    assert neighbor == (shelf[at - 1][0] if at > 0 else None), line
-    shelf.insert(at, book)
+    moves = lines[len(unreadable) :]
+    for line in moves:
+        label, source, target, neighbor = MOVE.fullmatch(line).groups()
+        book, at = shelf.pop(int(source) - 1), int(target) - 1
+        assert book[0] == label and book[1] is not None, line
+        assert neighbor == (shelf[at - 1][0] if at > 0 else None), line
+        shelf.insert(at, book)
 
-assert [value for _, value in shelf if value is not None] == sorted(values)
-assert len(moves) == len(values) - most_that_can_stay(values)
-assert summary == f"{BOOK_COUNT:,} books, {len(unreadable)} unreadable, {len(moves):,} moves.", summary
+    assert [value for _, value in shelf if value is not None] == sorted(values)
+    assert len(moves) == len(values) - most_that_can_stay(values)
+    assert summary == f"{BOOK_COUNT:,} books, {len(unreadable)} unreadable, {len(moves):,} moves.", summary
+
+
+books = [new_book() for _ in range(BOOK_COUNT)]
+follow_moves(list(books))
+
+# A copy number is the last thing that a label sorts by.
+follow_moves([(label, value and value[:-1]) for label, value in books], "--ignore-copy-numbers")

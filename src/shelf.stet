@@ -124,7 +124,7 @@ pub spec fn is_accurate(move: Move, books: [Int]) -> Bool {
 fn shelving_order(labels: [CallNumber?]) -> List<Int> {
   claim is_shelving_order(labels, result)
 
-  var readable = List<(CallNumber, Int)>()
+  var readable = List<(read CallNumber, Int)>()
   for book, label in labels {
     invariant every entry in readable { 0 <= entry.1 < book and labels[entry.1] == entry.0 }
     invariant every b in 0..book {

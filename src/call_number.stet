@@ -1,5 +1,5 @@
 // Reads and compares call numbers, the shelving labels on spines, such as "QA76.5 .B35 2004 v.2".
-part proofs/parsing, proofs/one_reading, proofs/order
+part proofs/parsing, proofs/one_reading, proofs/order, proofs/extending
 
 import scan { Scanner }
 import ./spelling { Spelling }
@@ -85,6 +85,14 @@ pub proof fn copy_number_is_left_off(parts: Spelling, label: Str, shorter: Str) 
   require spelling.spells(parts, label),
     shorter == spelling.text(Spelling { ..parts, copy_number: none })
   claim parse(label).without_copy_number() == parse(shorter)
+
+  copy_number_is_optional(parts)
+  fields_compare_as_written(
+    Spelling { ..parts, copy_number: none },
+    Spelling { ..parts, copy_number: none },
+    parse(label).without_copy_number(),
+    parse(shorter),
+  )
 }
 
 // A label goes before any that extends it. This is about the text alone, so a slip in
@@ -321,7 +329,15 @@ fn read_marks(edit scanner: Scanner) -> List<Mark> {
   }
 
   var marks = List<Mark>()
+  spec var done: [spelling.Mark] = []
   while kind_of(next_abbreviation(scanner)) is some(kind) {
+    invariant written == done + first_marks(scanner.rest)
+    invariant after_marks(scanner.rest) == after_marks(old scanner.rest)
+    invariant spelling.are_marks(done) and means_marks(done, marks)
+    decreases scanner.rest.size
+
+    prove written[done.size] == first_mark(scanner.rest)
+    spec done = done + [first_mark(scanner.rest)]
     if marks.any(mark => mark.kind == Int(kind)) { fail Unreadable.repeated_mark }
     marks.push(read_mark(edit scanner, kind))
   }

@@ -138,6 +138,7 @@ fn shelving_order(labels: [CallNumber?]) -> List<Int> {
     if label is some(number) { readable.push((number, book)) }
   }
 
+  proof entries_are_ordered(readable)
   readable.sort()
   prove every j in 0..readable.size {
     every i in 0..j { readable[i].1 != readable[j].1 }

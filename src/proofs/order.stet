@@ -8,6 +8,7 @@ proof fn fields_compare_as_written(a: Spelling, b: Spelling, left: CallNumber, r
 
   fractions_compare_as_text(a.decimals, b.decimals)
   cutters_compare_as_written(a.cutters, b.cutters, left.cutters, right.cutters)
+  marks_compare_as_written(a.marks, b.marks, left.marks, right.marks)
 }
 
 proof fn cutters_compare_as_written(
@@ -28,22 +29,28 @@ proof fn cutters_compare_as_written(
   }
 }
 
-proof fn more_parts_go_after(parts: Spelling, more: [u8]) {
-  require spelling.is_valid(parts), ends_number(more), not spelling.is_gap(more)
-  require spelling.is_valid(split(spelling.text(parts) + more))
-  claim spelling.compare(parts, split(spelling.text(parts) + more)) < 0
+proof fn marks_compare_as_written(
+  a: [spelling.Mark],
+  b: [spelling.Mark],
+  left: [Mark],
+  right: [Mark],
+) {
+  require (every mark in a { spelling.is_mark(mark) }), means_marks(a, left)
+  require (every mark in b { spelling.is_mark(mark) }), means_marks(b, right)
+  claim (left < right) == (spelling.compare_marks(a, b) < 0)
+  claim (left == right) == (spelling.compare_marks(a, b) == 0)
+  decreases a.size
 
-  rest = parts.last_gap + more
-  prove not spelling.is_gap(rest)
-  split_keeps_parts(parts, more)
-  more_cutters_go_after(parts.cutters, first_cutters(rest))
+  if a.size > 0 and b.size > 0 {
+    mark_compares_as_written(a[0], b[0], left[0], right[0])
+    marks_compare_as_written(a[1..], b[1..], left[1..], right[1..])
+  }
 }
 
-proof fn more_cutters_go_after(cutters: [spelling.Cutter], more: [spelling.Cutter]) {
-  claim spelling.compare_cutters(cutters, cutters + more) == -more.size
-  decreases cutters.size
-
-  if cutters.size > 0 { more_cutters_go_after(cutters[1..], more) }
+proof fn mark_compares_as_written(a: spelling.Mark, b: spelling.Mark, left: Mark, right: Mark) {
+  require spelling.is_mark(a), spelling.is_mark(b), means_mark(a, left), means_mark(b, right)
+  claim (left < right) == (spelling.compare_mark(a, b) < 0)
+  claim (left == right) == (spelling.compare_mark(a, b) == 0)
 }
 
 spec fn significant(written: [u8]) -> [u8] { written.trim_end_chars("0") }

@@ -192,37 +192,97 @@ proof fn one_capital(text: [u8]) {
 }
 
 proof fn split_loses_nothing(label: [u8]) {
-  require spelling.is_valid(split(label))
-  claim spelling.text(split(label)) == label
+  require spelling.is_each_part_valid(split(label))
+  claim spelling.spells(split(label), label)
 
   from_whole = past(past(label, blanks), capitals)
   from_decimals = after_number(from_whole)
   from_cutters = after_decimals(from_decimals)
   from_year = after_cutters(from_cutters)
   from_marks = after_year(from_year)
+  from_copy_number = after_marks(from_marks)
   prove label == run(label, blanks) + run(past(label, blanks), capitals) + from_whole
   number_loses_nothing(from_whole)
   prove from_decimals == spelling.decimals_text(first_decimals(from_decimals)) + from_cutters
   cutters_lose_nothing(from_cutters)
-  prove from_year == spelling.year_text(first_year(from_year)) + from_marks
+  year_loses_nothing(from_year)
+  marks_lose_nothing(from_marks)
+  copy_number_loses_nothing(from_copy_number)
+  prove spelling.text_after_year(split(label)) == from_marks
+  prove spelling.text_after_cutters(split(label)) == from_year
 }
 
 proof fn number_loses_nothing(text: [u8]) {
   claim text == spelling.number_text(first_number(text)) + after_number(text)
 }
 
+proof fn work_letters_lose_nothing(text: [u8]) {
+  claim text == first_work_letters(text) + after_work_letters(text)
+  claim spelling.is_set_off(first_work_letters(text), after_work_letters(text))
+}
+
 proof fn cutter_loses_nothing(text: [u8]) {
   require spelling.is_cutter(first_cutter(text))
   claim text == spelling.cutter_text(first_cutter(text)) + after_cutter(text)
+  claim spelling.is_set_off(first_cutter(text).work_letters, after_cutter(text))
+
+  work_letters_lose_nothing(past(from_letter(text)[1..], digits))
 }
 
 proof fn cutters_lose_nothing(text: [u8]) {
   require every cutter in first_cutters(text) { spelling.is_cutter(cutter) }
   claim text == spelling.cutters_text(first_cutters(text)) + after_cutters(text)
+  claim spelling.are_cutters_set_off(first_cutters(text), after_cutters(text))
   decreases text.size
 
   if has_cutter(text) {
     cutter_loses_nothing(text)
     cutters_lose_nothing(after_cutter(text))
+    prove first_cutters(text)[1..] == first_cutters(after_cutter(text))
+  }
+}
+
+proof fn year_loses_nothing(text: [u8]) {
+  claim text == spelling.year_text(first_year(text)) + after_year(text)
+  claim spelling.is_set_off(first_year(text)?.work_letters else [], after_year(text))
+
+  number_loses_nothing(text)
+  work_letters_lose_nothing(after_number(text))
+}
+
+proof fn abbreviation_loses_nothing(text: [u8]) {
+  require not first_abbreviation(text).word.is_empty()
+  claim text == spelling.abbreviation_text(first_abbreviation(text)) + after_abbreviation(text)
+}
+
+proof fn suffix_loses_nothing(text: [u8]) {
+  claim text == spelling.suffix_text(first_suffix(text)) + after_suffix(text)
+}
+
+proof fn mark_loses_nothing(text: [u8]) {
+  require has_mark(text)
+  claim text == spelling.mark_text(first_mark(text)) + after_mark(text)
+
+  abbreviation_loses_nothing(text)
+  number_loses_nothing(after_abbreviation(text))
+  suffix_loses_nothing(after_number(after_abbreviation(text)))
+}
+
+proof fn marks_lose_nothing(text: [u8]) {
+  claim text == spelling.marks_text(first_marks(text)) + after_marks(text)
+  decreases text.size
+
+  if has_mark(text) {
+    mark_loses_nothing(text)
+    marks_lose_nothing(after_mark(text))
+  }
+}
+
+proof fn copy_number_loses_nothing(text: [u8]) {
+  claim text == spelling.copy_number_text(first_copy_number(text)) + after_copy_number(text)
+
+  if has_copy_number(text) {
+    abbreviation_loses_nothing(text)
+    number_loses_nothing(after_abbreviation(text))
   }
 }

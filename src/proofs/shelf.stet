@@ -148,3 +148,30 @@ proof fn sorted_by_place(labels: [CallNumber?], books: [Int], left: Int, right: 
   require is_sorted(labels, books), books.has(left), books.has(right)
   claim if place(books, left) < place(books, right) { may_precede(labels, left, right) }
 }
+
+// A label has too many fields for the prover to see by itself that a sort can rely on its order.
+proof fn entries_are_ordered(entries: [(read CallNumber, Int)]) {
+  claim is_strict_weak_order(entries, (a, b) => a < b)
+
+  prove every a in entries {
+    every b in entries { not (a < b and b < a) }
+  } by {
+    labels_are_ordered(a.0, b.0, b.0)
+  }
+
+  prove every a in entries {
+    every b in entries {
+      every c in entries { not (a < c) or a < b or b < c }
+    }
+  } by {
+    labels_are_ordered(a.0, b.0, c.0)
+    labels_are_ordered(b.0, c.0, a.0)
+    labels_are_ordered(c.0, a.0, b.0)
+  }
+}
+
+proof fn labels_are_ordered(a: CallNumber, b: CallNumber, c: CallNumber) {
+  claim not (a < b and b < a)
+  claim a < b or b < a or a == b
+  claim not (a < c) or a < b or b < c
+}

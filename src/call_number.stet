@@ -107,6 +107,11 @@ pub proof fn extension_goes_after(label: Str, more: [u8], longer: Str) {
 
   claim if parse(label) returns first and parse(longer) returns second { first < second }
 
+  // If copy numbers are ignored, the two may tie, but the longer still never goes first.
+  claim if parse(label) returns first and parse(longer) returns second {
+    first.without_copy_number() <= second.without_copy_number()
+  }
+
   split_is_the_only_way(label)
   split_is_the_only_way(longer)
   if parse(label) returns first and parse(longer) returns second {

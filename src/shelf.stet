@@ -55,8 +55,18 @@ pub fn plan(labels: [CallNumber?]) -> List<Move> {
 // Plans for a library that doesn't care which copy stands first. Labels that differ only in their
 // copy numbers, or in having one, are copies.
 pub fn plan_ignoring_copy_numbers(labels: [CallNumber?]) -> List<Move> {
+  spec unnumbered = labels.map(label => label?.without_copy_number())
+
   // So all that's claimed of `plan` holds here too, of the labels without their copy numbers.
-  claim result == plan(labels.map(label => label?.without_copy_number()))
+  claim result == plan(unnumbered)
+
+  // If only copy numbers are out of order, nothing is moved.
+  claim if is_sorted(unnumbered, after_moves(labels.size, [])) { result.is_empty() }
+
+  // A book with an unreadable label is never moved, and is never a landmark.
+  claim every move in result {
+    is_readable(labels, move.book) and (move.after is not some(book) or is_readable(labels, book))
+  }
 
   claim never panics
   claim terminates

@@ -20,6 +20,12 @@ LABEL = re.compile(
     rf"(?:{GAP}c\.{GAP}(?P<copy>[0-9]+))?{GAP}"
 )
 
+# The labels that were read before work letters, the other marks and copy numbers were.
+OLD_LABEL = re.compile(
+    rf"{GAP}([A-Z]{{1,3}}){GAP}([0-9]{{1,4}}(?:\.[0-9]+)?)((?:{GAP}(?:\.{GAP})?[A-Z][0-9]+){{0,3}})"
+    rf"(?:[ \t]+([0-9]{{4}}))?(?:{GAP}v\.{GAP}([0-9]+))?{GAP}"
+)
+
 # Spaces, dots and zeros are the damage that can change what a label means.
 DAMAGE = ["", " ", "\t", ".", "0", "5", "B", "v", "-", "\r", "\f"]
 SAMPLES = ["QA70.05 .B30 C4 2004 v.10", "E184.A1", "Z1 2000", "Z1 v.2", "G1.N4 P2S7", "KFN5999"]
@@ -56,6 +62,12 @@ def value_of(label):
     )
 
 
+def old_value_of(label):
+    letters, number, cutters, year, volume = OLD_LABEL.fullmatch(label).groups()
+    cutters = [(letter, Fraction("0." + digits)) for letter, digits in re.findall(r"([A-Z])([0-9]+)", cutters)]
+    return letters, Fraction(number), cutters, optional(year), optional(volume)
+
+
 def damaged(labels):
     """Returns the labels that inserting, replacing or deleting one character can make."""
     return {
@@ -67,9 +79,9 @@ def damaged(labels):
     }
 
 
-def run(labels):
+def run(labels, *options):
     scan = "".join(label + "\r\n" for label in labels).encode()
-    result = subprocess.run([os.environ["PROGRAM"]], input=scan, capture_output=True)
+    result = subprocess.run([os.environ["PROGRAM"], *options], input=scan, capture_output=True)
     assert result.stderr == b"", result.stderr
     return result.returncode, result.stdout.decode()
 
@@ -78,29 +90,39 @@ def reported_lines(report):
     return {int(line) for line in re.findall(r"^Can't read .* \(line ([0-9]+)\): ", report, re.MULTILINE)}
 
 
+def check_order(values, *options):
+    """Checks that the labels in `values` are read, and sort just as their values do."""
+    readable = sorted(values, key=values.get)
+
+    # They're in order whichever way round the copies stand.
+    for shelf in readable, sorted(reversed(readable), key=values.get):
+        code, report = run(shelf, *options)
+        assert (code, report) == (0, f"{len(shelf):,} books, 0 unreadable, 0 moves.\n"), report[:1000]
+
+    # No two that differ are taken for copies: with one of each in reverse, only one book can stay.
+    distinct = [next(copies) for _, copies in itertools.groupby(readable, key=values.get)]
+    summary = run(reversed(distinct), *options)[1].splitlines()[-1]
+    assert summary == f"{len(distinct):,} books, 0 unreadable, {len(distinct) - 1:,} moves.", summary
+
+
 short = {"A" + "".join(rest) for size in range(7) for rest in itertools.product(" .05Bv", repeat=size)}
 scanned = sorted(damaged(damaged(SAMPLES)) | short)
 labels = [label for label in scanned if "\r" not in label]
 values = {label: value_of(label) for label in labels}
-readable = sorted((label for label in labels if values[label]), key=values.get)
+readable = [label for label in labels if values[label]]
 unreadable = [label for label in labels if not values[label]]
 assert len(readable) > 10_000 and len(unreadable) > 10_000, (len(readable), len(unreadable))
 
-# Each readable label is read, and they're in order whichever way round the copies stand.
-for shelf in readable, sorted(reversed(readable), key=values.get):
-    code, report = run(shelf)
-    assert (code, report) == (0, f"{len(shelf):,} books, 0 unreadable, 0 moves.\n"), report[:1000]
-
-# No two that differ are taken for copies: with one of each in reverse, only one book can stay.
-distinct = [next(copies) for _, copies in itertools.groupby(readable, key=values.get)]
-summary = run(reversed(distinct))[1].splitlines()[-1]
-assert summary == f"{len(distinct):,} books, 0 unreadable, {len(distinct) - 1:,} moves.", summary
+check_order({label: values[label] for label in readable})
+check_order({label: values[label][:-1] for label in readable}, "--ignore-copy-numbers")
+check_order({label: old_value_of(label) for label in labels if OLD_LABEL.fullmatch(label)})
 
 # All the others are reported.
 code, report = run(unreadable)
 reported = reported_lines(report)
 guessed = [label for line, label in enumerate(unreadable, 1) if line not in reported]
 assert (code, guessed) == (1, []), (code, guessed[:10])
+assert run(unreadable, "--ignore-copy-numbers") == (code, report)
 
 # A stray CR cuts a label into lines, and each is judged by itself.
 cut = [label for label in scanned if "\r" in label]

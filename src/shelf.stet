@@ -141,10 +141,6 @@ fn shelving_order(labels: [CallNumber?]) -> List<Int> {
       if labels[b] is some(n) { readable.has((n, b)) }
     }
 
-    invariant every j in 0..readable.size {
-      every i in 0..j { readable[i].1 != readable[j].1 }
-    }
-
     if label is some(number) { readable.push((number, book)) }
   }
 
@@ -165,7 +161,6 @@ fn shelving_order(labels: [CallNumber?]) -> List<Int> {
     }
   }
 
-  prove every entry in readable { 0 <= entry.1 < labels.size and labels[entry.1] == entry.0 }
   readable.map(((_, book)) => book)
 }
 

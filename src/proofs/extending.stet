@@ -14,8 +14,6 @@ proof fn more_parts_go_after(parts: Spelling, more: [u8]) {
   marks_on = spelling.marks_text(parts.marks) + copy_number_on
   year_on = spelling.year_text(parts.year) + marks_on
   cutters_on = spelling.cutters_text(parts.cutters) + year_on
-  prove marks_on == spelling.text_after_year(parts) + more
-  prove year_on == spelling.text_after_cutters(parts) + more
   prove spelling.text(parts) + more == class_text(parts) + cutters_on
   prove not spelling.is_gap(rest) and ends_number(rest)
 
@@ -46,8 +44,6 @@ proof fn more_leaves_letters_set_off(parts: Spelling, more: [u8]) {
   )
 
   following = spelling.text_after_cutters(parts)
-  prove spelling.text(parts)
-    == class_text(parts) + (spelling.cutters_text(parts.cutters) + following)
   cutters_stay_set_off(parts.cutters, following, more)
 }
 
@@ -58,12 +54,7 @@ proof fn cutters_stay_set_off(cutters: [spelling.Cutter], following: [u8], more:
   claim spelling.are_cutters_set_off(cutters, following + more)
   decreases cutters.size
 
-  if cutters.first() is some(cutter) {
-    later = spelling.cutters_text(cutters[1..]) + following
-    prove spelling.cutters_text(cutters) + following == spelling.cutter_text(cutter) + later
-    cutters_stay_set_off(cutters[1..], following, more)
-    prove spelling.is_set_off(cutter.work_letters, later + more)
-  }
+  if cutters.size > 0 { cutters_stay_set_off(cutters[1..], following, more) }
 }
 
 proof fn cutters_equal_themselves(cutters: [spelling.Cutter]) {

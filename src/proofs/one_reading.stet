@@ -94,8 +94,6 @@ spec fn is_past_year(text: [u8]) -> Bool {
 proof fn gap_starts_nothing(gap: [u8]) {
   require spelling.is_gap(gap)
   claim is_past_year(gap) and not has_mark(gap) and not has_copy_number(gap)
-
-  run_reads_back(gap, [], blanks)
 }
 
 proof fn abbreviation_reads_back(name: spelling.Abbreviation, rest: [u8]) {
@@ -120,7 +118,6 @@ proof fn copy_number_reads_back(part: spelling.CopyNumber, rest: [u8]) {
   claim is_past_year(text) and not has_mark(text)
 
   number_on = spelling.number_text(part.number) + rest
-  prove text == spelling.abbreviation_text(part.name) + number_on
   abbreviation_reads_back(part.name, number_on)
   number_reads_back_before(part.number, rest)
 }
@@ -130,11 +127,6 @@ proof fn suffix_reads_back(suffix: spelling.Suffix, first: Int, rest: [u8]) {
 
   spec text = spelling.suffix_text(suffix) + rest
   claim first_suffix(text) == suffix and after_suffix(text) == rest and not starts_in(text, digits)
-
-  if suffix is :range(end) {
-    prove text[1..] == end + rest
-    run_reads_back(end, rest, digits)
-  }
 }
 
 // What follows a mark may give it a number or a suffix that it lacks, and then it goes later.
@@ -149,12 +141,7 @@ proof fn mark_reads_back(mark: spelling.Mark, rest: [u8]) {
   if mark.number is some(number) {
     suffix_on = spelling.suffix_text(mark.suffix) + rest
     number_on = spelling.number_text(number) + suffix_on
-    prove text == spelling.abbreviation_text(mark.name) + number_on
-    if mark.suffix is :plain {
-      prove suffix_on == rest
-    } else {
-      suffix_reads_back(mark.suffix, spelling.value(number), rest)
-    }
+    if mark.suffix is not :plain { suffix_reads_back(mark.suffix, spelling.value(number), rest) }
 
     number_reads_back_before(number, suffix_on)
     abbreviation_reads_back(mark.name, number_on)
@@ -179,12 +166,7 @@ proof fn marks_read_back(marks: [spelling.Mark], rest: [u8]) {
     prove text == spelling.mark_text(mark) + later
     marks_read_back(marks[1..], rest)
     mark_reads_back(mark, later)
-    prove first_marks(text)[0] == first_mark(text)
-    prove first_marks(text)[1..] == first_marks(after_mark(text))
     prove spelling.compare_mark(mark, mark) == 0
-    prove marks == [mark] + marks[1..]
-  } else {
-    prove text == rest
   }
 }
 
@@ -197,8 +179,6 @@ proof fn work_letters_read_back(letters: [u8], rest: [u8]) {
   claim not starts_in(text, digits)
   claim (first_work_letters(text) == letters and after_work_letters(text) == rest)
     or (not ends_part(rest) and spelling.compare_letters(letters, first_work_letters(text)) < 0)
-
-  if letters.is_empty() { prove text == rest } else { run_reads_back(letters, rest, lower_case) }
 }
 
 proof fn year_reads_back(year: spelling.Year, rest: [u8]) {
@@ -209,7 +189,6 @@ proof fn year_reads_back(year: spelling.Year, rest: [u8]) {
   claim (first_year(text) == year and after_year(text) == rest)
     or (not ends_part(rest) and spelling.compare_years(year, first_year(text)) < 0)
 
-  prove text == spelling.number_text(year.number) + (year.work_letters + rest)
   work_letters_read_back(year.work_letters, rest)
   number_reads_back_before(year.number, year.work_letters + rest)
 }
@@ -262,12 +241,7 @@ proof fn cutters_read_back(cutters: [spelling.Cutter], rest: [u8]) {
     prove text == spelling.cutter_text(cutter) + later
     cutters_read_back(cutters[1..], rest)
     cutter_reads_back(cutter, later)
-    prove first_cutters(text)[0] == first_cutter(text)
-    prove first_cutters(text)[1..] == first_cutters(after_cutter(text))
     prove spelling.compare_cutter(cutter, cutter) == 0
-    prove cutters == [cutter] + cutters[1..]
-  } else {
-    prove text == rest
   }
 }
 

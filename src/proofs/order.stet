@@ -42,15 +42,8 @@ proof fn marks_compare_as_written(
   decreases a.size
 
   if a.size > 0 and b.size > 0 {
-    mark_compares_as_written(a[0], b[0], left[0], right[0])
     marks_compare_as_written(a[1..], b[1..], left[1..], right[1..])
   }
-}
-
-proof fn mark_compares_as_written(a: spelling.Mark, b: spelling.Mark, left: Mark, right: Mark) {
-  require spelling.is_mark(a), spelling.is_mark(b), means_mark(a, left), means_mark(b, right)
-  claim (left < right) == (spelling.compare_mark(a, b) < 0)
-  claim (left == right) == (spelling.compare_mark(a, b) == 0)
 }
 
 spec fn significant(written: [u8]) -> [u8] { written.trim_end_chars("0") }

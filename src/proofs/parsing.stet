@@ -216,17 +216,10 @@ proof fn number_loses_nothing(text: [u8]) {
   claim text == spelling.number_text(first_number(text)) + after_number(text)
 }
 
-proof fn work_letters_lose_nothing(text: [u8]) {
-  claim text == first_work_letters(text) + after_work_letters(text)
-  claim spelling.is_set_off(first_work_letters(text), after_work_letters(text))
-}
-
 proof fn cutter_loses_nothing(text: [u8]) {
   require spelling.is_cutter(first_cutter(text))
   claim text == spelling.cutter_text(first_cutter(text)) + after_cutter(text)
   claim spelling.is_set_off(first_cutter(text).work_letters, after_cutter(text))
-
-  work_letters_lose_nothing(past(from_letter(text)[1..], digits))
 }
 
 proof fn cutters_lose_nothing(text: [u8]) {
@@ -238,34 +231,17 @@ proof fn cutters_lose_nothing(text: [u8]) {
   if has_cutter(text) {
     cutter_loses_nothing(text)
     cutters_lose_nothing(after_cutter(text))
-    prove first_cutters(text)[1..] == first_cutters(after_cutter(text))
   }
 }
 
 proof fn year_loses_nothing(text: [u8]) {
   claim text == spelling.year_text(first_year(text)) + after_year(text)
   claim spelling.is_set_off(first_year(text)?.work_letters else [], after_year(text))
-
-  number_loses_nothing(text)
-  work_letters_lose_nothing(after_number(text))
-}
-
-proof fn abbreviation_loses_nothing(text: [u8]) {
-  require not first_abbreviation(text).word.is_empty()
-  claim text == spelling.abbreviation_text(first_abbreviation(text)) + after_abbreviation(text)
-}
-
-proof fn suffix_loses_nothing(text: [u8]) {
-  claim text == spelling.suffix_text(first_suffix(text)) + after_suffix(text)
 }
 
 proof fn mark_loses_nothing(text: [u8]) {
   require has_mark(text)
   claim text == spelling.mark_text(first_mark(text)) + after_mark(text)
-
-  abbreviation_loses_nothing(text)
-  number_loses_nothing(after_abbreviation(text))
-  suffix_loses_nothing(after_number(after_abbreviation(text)))
 }
 
 proof fn marks_lose_nothing(text: [u8]) {
@@ -280,9 +256,4 @@ proof fn marks_lose_nothing(text: [u8]) {
 
 proof fn copy_number_loses_nothing(text: [u8]) {
   claim text == spelling.copy_number_text(first_copy_number(text)) + after_copy_number(text)
-
-  if has_copy_number(text) {
-    abbreviation_loses_nothing(text)
-    number_loses_nothing(after_abbreviation(text))
-  }
 }

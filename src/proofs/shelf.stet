@@ -108,7 +108,7 @@ proof fn untouched_books_keep_order(size: Int, moves: [Move], left: Int, right: 
     if 0 <= last.from < books.size and 0 <= last.to < books.size {
       // Taking out a third book and putting it back shifts these two, but not past each other.
       place_after_removing(books, last.from, left)
-      place_after_removing(books, last.from, right)
+      place_after_removing(books, last.from, right)  // Both may shift.
 
       // Where the left one stands once the third is back.
       place_after_inserting(books.without(last.from), last.to, books[last.from], left)
@@ -154,19 +154,11 @@ proof fn entries_are_ordered(entries: [(read CallNumber, Int)]) {
   claim is_strict_weak_order(entries, (a, b) => a < b)
 
   prove every a in entries {
-    every b in entries { not (a < b and b < a) }
-  } by {
-    labels_are_ordered(a.0, b.0, b.0)
-  }
-
-  prove every a in entries {
     every b in entries {
       every c in entries { not (a < c) or a < b or b < c }
     }
   } by {
     labels_are_ordered(a.0, b.0, c.0)
-    labels_are_ordered(b.0, c.0, a.0)
-    labels_are_ordered(c.0, a.0, b.0)
   }
 }
 

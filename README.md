@@ -19,6 +19,10 @@ Make the moves in order. Positions count from 1, on the shelf as it stands at th
 second one is where the book ends up. They tell identical copies apart. Leave unreadable books on the
 shelf until you've finished, since positions count them too.
 
+With `--ignore-copy-numbers`, labels that differ only in their copy numbers, or in having one, are
+copies, and may stand in any order. Labels are still printed as they were scanned, and the same ones
+are unreadable.
+
 It exits with 0 if every label was read, 1 if some weren't, 2 for a bad argument or a scan that can't
 be read, and 3 if the report couldn't be written. If whatever reads its output stops early, as `head`
 does, it exits quietly with 141.
@@ -31,15 +35,30 @@ does, it exits quietly with 141.
 | Class number, with up to four digits before any point, counting leading zeros | `76.5` | numerical |
 | Up to three cutters, with or without a dot | `.B35 C4` | by letter, then as a decimal fraction |
 | An optional year, of four digits | `2004` | numerical |
-| An optional volume | `v.2` | numerical |
+| Optional marks, each kind at most once, in any order | `v.2 pt.1` | in turn, from left to right |
+| An optional copy number | `c.2` | numerical |
+
+**Work letters.** One or two lower-case letters may directly follow the digits of a cutter or a year,
+as in `.A5x` or `1990b`. A space, a tab or the label's end has to follow them, so `1990c` has a work
+letter, and `1990c.2` is copy 2. They're compared after their own part's digits and before any later
+part, alphabetically, with none first.
+
+**Marks.** The kinds, in their order, are `v.` or `vol.`, `no.`, `pt.` and `suppl.`. Each needs a
+number, except that `suppl.` may go without, and then goes before any numbered one. A number may be
+plain, have one capital letter, or be a range that rises. The first whole number decides, and then
+the order is `v.4`, `v.4A`, `v.4B`, `v.4-5`, `v.4-10`. A label that runs out of marks goes first.
 
 A label goes before any that extends it. Spaces and tabs between parts may be added or left out, and
-so may those after a cutter's dot or `v.`, but a year needs one before it. A space inside a number, or
-between a cutter's letter and digits, isn't forgiven. Nor is anything else, such as lower case, or a
+so may those after the dot of a cutter, a mark or `c.`, but a year needs one before it, and so does
+any part after work letters. A space inside a number, or between a cutter's letter and digits, isn't
+forgiven. Nor is anything else, such as a letter in the wrong case, a part that's out of place, or a
 CR in a label that's given to the library.
 
 A shelf marker such as `SHELF 3`, or a barcode such as `B000123456`, is reported as unreadable. Like
 any unreadable book, it takes a position.
+
+Damage can't be noticed if it leaves a well-formed label. `.B3l`, mistyped for `.B31`, has a work
+letter, and a short marker such as `BAY 3` is read as a book.
 
 Several labels on one line, as from a scanner that sends Tab after each, can look like one label with
 many cutters. The line is reported if that makes more than three. But `E184 .A1 E99 .C5` makes just
@@ -73,6 +92,9 @@ fn main() {
 }
 ```
 
+`shelf.plan_ignoring_copy_numbers(labels)` plans as `--ignore-copy-numbers` does, and
+`number.without_copy_number()` gives the label that it goes by.
+
 Planning takes time in proportion to the books times the moves. A fully shuffled scan of 10,000 books
 takes under a tenth of a second, one of 100,000 takes 2 to 5 seconds, and one of 300,000 can take a
 minute.
@@ -83,11 +105,15 @@ minute.
 them sort. For any text, it's proved that:
 
 - `call_number.parse` reads it if it's well formed, and otherwise refuses it. So it refuses a label
-  that's over the limit on class letters, whole digits or cutters.
+  that's over the limit on class letters, whole digits or cutters, repeats a kind of mark, or has a
+  range that doesn't rise.
 - What's read is the value of each part as it's written, and there's no other way to cut the text into
   well-formed parts.
 - `<`, `<=` and `==` on labels that were read give the order in src/spelling.stet.
-- If adding more parts to a readable label leaves it readable, the shorter one goes first.
+- If adding more parts to a readable label leaves it readable, the shorter one goes first. If
+  copy numbers are ignored, it goes first or ties. More digits for its last number don't count as a
+  part, and nor does anything that's joined straight onto a work letter.
+- `without_copy_number` gives just what's read from the same label with its copy number left off.
 
 That can't catch damage that leaves a well-formed label. Whatever was meant, `QA76 .B352004` has one
 long cutter, `QA76 .B35 V10` has two cutters and no volume, and `E184 .A1 E99 .C5` is one label with
@@ -101,12 +127,17 @@ three cutters.
   lands after.
 - No move takes a book with an unreadable label, or names one as the book to land after.
 
+`shelf.plan_ignoring_copy_numbers` is proved to return the moves that `shelf.plan` does for the same
+labels without their copy numbers. So all of this holds for it too, in that order, and no book is
+moved because of a copy number.
+
 **The command.** For any bytes that it reads, it's proved that:
 
 - Lines end at LF, CR LF or any other CR, and nowhere else.
 - Each line that isn't blank is one book, in the order of the lines, and is read by `parse`.
 - It prints a line for each unreadable book, with its own position, line number and reason, then each
-  planned move in turn, then the totals, and nothing else.
+  planned move in turn, then the totals, and nothing else. The moves are planned with copy numbers
+  ignored just when the option is set, and the option changes nothing else.
 - A printed label has only visible ASCII, spaces and the mark U+FFFD. So it can't break its line, or
   hide a character.
 - It exits with 1 if a label is unreadable and 0 if none is, unless the report couldn't be written.
@@ -117,7 +148,10 @@ always finish. All of this supposes that memory doesn't run out, and relies on S
 These are only tested:
 
 - That src/spelling.stet says what this page does. A script compares the command with a regular
-  expression and exact fractions, on labels with stray or missing spaces, dots and zeros.
+  expression and exact fractions, on labels with stray or missing spaces, dots, zeros and hyphens,
+  with the option and without.
+- That labels which were read before work letters, the other marks and copy numbers were added are
+  still read, and sort as they did. The same script checks that.
 - Which reason is given for an unreadable label.
 - That a printed label is the scanned one, with its spacing tidied and its odd characters marked, and
   that `parse` reads a printed `CallNumber` back.
@@ -125,4 +159,5 @@ These are only tested:
   shelf of 50,000 books.
 - That changing a scan's line endings changes none of its books, even beside invalid bytes.
 - That the right file is read, from its first line.
+- That `--ignore-copy-numbers` on the command line sets the option.
 - `--help`, and what happens when a scan can't be opened or the output is lost.

@@ -1,8 +1,10 @@
 # Notes
 
 ## Open questions about the spec
-- Is `QA76 suppl. 1990` supplement number 1990, or a mark before the year, which is unreadable? Spaces
-  after a mark's dot are forgiven, so it's read as number 1990, just as `QA76 v. 1990` is a volume.
+- How should a move say where to find a book that stands just after one with an unreadable label?
+  Every move is meant to name the book on its left, but rule 5 forbids using that one as a landmark,
+  and naming a readable one further left would break rule 13. So that move has no `Find it` sentence,
+  and gives only its position, as it always did.
 
 ## Rules that must always hold
 1. If I follow the moves in order, the books with readable labels end up sorted, and none is lost.
@@ -23,6 +25,8 @@
 12. With `--ignore-copy-numbers`, labels that differ only in a copy number are copies, so I never move
     a book because of one. The moves have the same positions as for the scan with its copy numbers left
     off, and the same labels are unreadable. The other rules hold with the option too.
+13. When I make the moves in order, each book is just where its move tells me to find it.
+14. Saying where to find the books changes none of the moves, their order or their positions.
 
 ## Other rules
 - A missing part goes first, so the order is `QA76 c.2`, `QA76 v.2`, `QA76 2004`, `QA76 .B35`.
@@ -31,6 +35,8 @@
 - Numbers that are equal tie, however they're written: `QA076.50 .B350` is a copy of `QA76.5 .B35`.
 - A number above 9,223,372,036,854,775,807 in a mark or a copy number makes a label unreadable.
 - Moves come in the order of their labels, so the book to land after is always in place already.
+- A move ends with `Find it just after LABEL.`, naming the book on its left once the earlier moves are
+  made, or with `Find it at the left end.` It has neither if the book on its left is unreadable.
 - A line is blank if it has only white space of any kind, such as a no-break space or a form feed.
   It isn't a book, and takes no position.
 - A label is printed as it was scanned, but with single spaces, and with U+FFFD in place of invalid

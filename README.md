@@ -47,6 +47,7 @@ part, alphabetically, with none first.
 number, except that `suppl.` may go without, and then goes before any numbered one. A number may be
 plain, have one capital letter, or be a range that rises. The first whole number decides, and then
 the order is `v.4`, `v.4A`, `v.4B`, `v.4-5`, `v.4-10`. A label that runs out of marks goes first.
+Digits after a mark are its number, so `QA76 suppl. 1990` is supplement number 1990, and has no year.
 
 A label goes before any that extends it. Spaces and tabs between parts may be added or left out, and
 so may those after the dot of a cutter, a mark or `c.`, but a year needs one before it, and so does

@@ -158,6 +158,13 @@ test "a journal's volumes, issues and supplement are sorted" with scenarios {
   })
 }
 
+test "four digits after suppl. are its number, and not a year" with scenarios {
+  with_tool(() => {
+    expect run_command("", input: "QA76 suppl.2\nQA76 suppl. 1990\nQA76 1990\n")
+      == CommandResult { stdout: "3 books, 0 unreadable, 0 moves.\n" }
+  })
+}
+
 test "malformed marks, work letters and copy numbers are reported" with scenarios {
   input = """
     QA9

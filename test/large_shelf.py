@@ -2,6 +2,7 @@
 # Runs the built program on a large shuffled shelf, and follows the moves that it prints. The
 # labels are written from known values, so their order doesn't depend on the program's parser.
 import bisect
+import hashlib
 import os
 import random
 import re
@@ -54,6 +55,7 @@ def most_that_can_stay(values):
 
 
 def follow_moves(shelf, *options):
+    """Returns a digest of the moves' positions, in their order."""
     values = [value for _, value in shelf if value is not None]
     unreadable = [at + 1 for at, (_, value) in enumerate(shelf) if value is None]
     scan = "".join(label + "\n" for label, _ in shelf)
@@ -64,21 +66,27 @@ def follow_moves(shelf, *options):
     for position, line in zip(unreadable, lines):
         assert line.startswith(f"Can't read \"QA7? .B3\" at position {position} "), line
 
-    moves = lines[len(unreadable) :]
+    moves, digest = lines[len(unreadable) :], hashlib.sha256()
     for line in moves:
         label, source, target, neighbor = MOVE.fullmatch(line).groups()
         book, at = shelf.pop(int(source) - 1), int(target) - 1
         assert book[0] == label and book[1] is not None, line
         assert neighbor == (shelf[at - 1][0] if at > 0 else None), line
         shelf.insert(at, book)
+        digest.update(f"{source} {target}\n".encode())
 
     assert [value for _, value in shelf if value is not None] == sorted(values)
     assert len(moves) == len(values) - most_that_can_stay(values)
     assert summary == f"{BOOK_COUNT:,} books, {len(unreadable)} unreadable, {len(moves):,} moves.", summary
+    return digest.hexdigest()[:16]
 
 
+# Many plans are equally short. The digests are of those that were given before a move said where to
+# find its book, which mustn't change them.
 books = [new_book() for _ in range(BOOK_COUNT)]
-follow_moves(list(books))
+digest = follow_moves(list(books))
+assert digest == "f3c3e4d32cdccaec", digest
 
 # A copy number is the last thing that a label sorts by.
-follow_moves([(label, value and value[:-1]) for label, value in books], "--ignore-copy-numbers")
+digest = follow_moves([(label, value and value[:-1]) for label, value in books], "--ignore-copy-numbers")
+assert digest == "46d6fae432003a63", digest

@@ -9,7 +9,11 @@ import ./rising
 
 // Take `book` out from position `from`, close the gap, and put it back so that it's at position
 // `to`. That's just to the right of the book `after`, or at the left end if `after` is none.
-pub data Move { book: Int, from: Int, to: Int, after: Int? }
+pub data Move { book: Int, from: Int, to: Int, after: Int?, found: Whereabouts }
+
+// Where a book stands when its move's turn comes. The book on its left isn't named if that one's
+// label is unreadable, since such a book is never a landmark.
+pub type Whereabouts = at_left_end | just_after(Int) | after_unreadable
 
 // Returns the moves in the order to make them. Books with unreadable labels are never moved, but
 // they're still on the shelf, so positions count them.
@@ -49,7 +53,7 @@ pub fn plan(labels: [CallNumber?]) -> List<Move> {
     untouched_books_rise(labels, order, rival)
   }
 
-  moves_around(labels.size, order, stays)
+  moves_around(labels, order, stays)
 }
 
 // Plans for a library that doesn't care which copy stands first. Labels that differ only in their
@@ -166,39 +170,46 @@ fn shelving_order(labels: [CallNumber?]) -> List<Int> {
 
 // Moves every book that doesn't stay. Each goes just after the book before it in `order`, which by
 // then is in place.
-fn moves_around(size: Size, order: [Int], stays: [Bool]) -> List<Move> {
+fn moves_around(labels: [CallNumber?], order: [Int], stays: [Bool]) -> List<Move> {
   proved require rising.rises(order, stays)
-  proved require every book in order { 0 <= book < size }
+  proved require every book in order { 0 <= book < labels.size }
   proved require order.all_distinct(book => book)
 
   claim result.size == order.size - stays.count_of(true)
-  claim is_settled(order, stays, order.size, after_moves(size, result))
-  claim every turn, move in result { is_accurate(move, after_moves(size, result[..turn])) }
+  claim is_settled(order, stays, order.size, after_moves(labels.size, result))
+  claim every turn, move in result { is_accurate(move, after_moves(labels.size, result[..turn])) }
   claim every move in result {
     order.has(move.book) and (move.after is not some(book) or order.has(book))
   }
 
-  var books = List.filled_by(size, book => book)
+  var books = List.filled_by(labels.size, book => book)
   var moves = List<Move>()
-  prove every book in 0..size { place(books, book) == book }
+  prove every book in 0..labels.size { place(books, book) == book }
   for rank, book in order {
     invariant moves.size == rank - stays[..rank].count_of(true)
-    invariant books == after_moves(size, moves)
+    invariant books == after_moves(labels.size, moves)
     invariant is_settled(order, stays, rank, books)
 
     if stays[rank] { continue }
 
     spec before = books
     from = position_of(books, book)
+    found = whereabouts(labels, books, from)
     books.remove(from)
     after = order.get(rank - 1)
     to = if after is some(neighbor) { position_of(books, neighbor) + 1 } else { 0 }
     books.insert(to, book)
     proof move_settles(order, stays, rank, before, from, to, books)
-    moves.push(Move { book, from, to, after })
+    moves.push(Move { book, from, to, after, found })
   }
 
   moves
+}
+
+fn whereabouts(labels: [CallNumber?], books: [Int], position: Int) -> Whereabouts {
+  if position == 0 { return :at_left_end }
+  neighbor = books[position - 1]
+  if labels[neighbor] is none { :after_unreadable } else { :just_after(neighbor) }
 }
 
 fn position_of(books: [Int], book: Int) -> Int {

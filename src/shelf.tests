@@ -13,13 +13,17 @@ test "a shelf that's in order needs no moves" {
 }
 
 test "one stray book takes one move, whichever way it has to go" {
-  expect plan(labels_of("D1 A1 B1 C1")) == [Move { book: 0, from: 0, to: 3, after: 3 }]
-  expect plan(labels_of("B1 C1 D1 A1")) == [Move { book: 3, from: 3, to: 0, after: none }]
+  expect plan(labels_of("D1 A1 B1 C1"))
+    == [Move { book: 0, from: 0, to: 3, after: 3, found: :at_left_end }]
+  expect plan(labels_of("B1 C1 D1 A1"))
+    == [Move { book: 3, from: 3, to: 0, after: none, found: :just_after(2) }]
 }
 
 test "positions count unreadable books, and allow for earlier moves" {
-  expect plan(labels_of("E1 B1 ? C1 D1 ? A1"))
-    == [Move { book: 6, from: 6, to: 0, after: none }, Move { book: 0, from: 1, to: 5, after: 4 }]
+  expect plan(labels_of("E1 B1 ? C1 D1 ? A1")) == [
+    Move { book: 6, from: 6, to: 0, after: none, found: :after_unreadable },
+    Move { book: 0, from: 1, to: 5, after: 4, found: :just_after(6) },
+  ]
 }
 
 // In the model, a book is just a number that sorts as its label does, or 0 if that's unreadable.
@@ -51,6 +55,12 @@ fn follow_plan(shelf: [Int]) -> Int {
   moves = plan(shelf.map(value => label_of(if value == 0 { "?" } else { "QA{value}" })))
   var books = List.filled_by(shelf.size, book => book)
   for move in moves {
+    match move.found {
+      :at_left_end => expect move.from == 0
+      :just_after(neighbor) => expect books[move.from - 1] == neighbor and shelf[neighbor] != 0
+      :after_unreadable => expect shelf[books[move.from - 1]] == 0
+    }
+
     expect books.remove(move.from) == move.book and shelf[move.book] != 0
     books.insert(move.to, move.book)
     expect books.get(move.to - 1) == move.after
@@ -78,7 +88,7 @@ test "the moves sort a longer shelf, with copies and unreadable labels" (shelf: 
 
 test "copy numbers only count if they aren't ignored" {
   labels = labels_of("A1c.3 A1 ? A1c.2 A1v.1c.1")
-  expect plan(labels) == [Move { book: 0, from: 0, to: 3, after: 3 }]
+  expect plan(labels) == [Move { book: 0, from: 0, to: 3, after: 3, found: :at_left_end }]
   expect plan_ignoring_copy_numbers(labels).is_empty()
 }
 

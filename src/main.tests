@@ -12,8 +12,8 @@ fn with_tool(scene: fn()) {
 
 test "a scan is read from a file or from standard input" with scenarios {
   stdout = """
-    1. Move QA9 from position 4 to 1, at the left end.
-    2. Move QA76 .B35 from position 3 to 2, just after QA9.
+    1. Move QA9 from position 4 to 1, at the left end. Find it just after QA100.
+    2. Move QA76 .B35 from position 3 to 2, just after QA9. Find it just after QA76 .B4.
     4 books, 0 unreadable, 2 moves.
 
     """
@@ -40,7 +40,7 @@ test "unreadable labels are reported, and the other books are still sorted" with
   stdout = """
     Can't read "QA76 .B3 5" at position 2 (line 3): a year needs four digits.
     Can't read "???" at position 5 (line 6): it doesn't start with capital letters.
-    1. Move Z 1 from position 1 to 4, just after QA77.
+    1. Move Z 1 from position 1 to 4, just after QA77. Find it at the left end.
     5 books, 2 unreadable, 1 move.
 
     """
@@ -48,6 +48,100 @@ test "unreadable labels are reported, and the other books are still sorted" with
   with_tool(() => {
     expect run_command("", input: " Z \t1\n\nQA76 .B3 5\nQA76\nQA77\n???\n")
       == CommandResult { exit_code: 1, stdout }
+  })
+}
+
+test "a move names the book that its own stands just after" with scenarios {
+  stdout = """
+    1. Move P35 from position 3 to 1, at the left end. Find it just after QA76.
+    5 books, 0 unreadable, 1 move.
+
+    """
+
+  with_tool(() => {
+    expect run_command("", input: "QA9\nQA76\nP35\nQA100\nQA200\n") == CommandResult { stdout }
+  })
+}
+
+test "the first book is found at the left end" with scenarios {
+  stdout = """
+    1. Move Z5 from position 1 to 4, just after QA100. Find it at the left end.
+    4 books, 0 unreadable, 1 move.
+
+    """
+
+  with_tool(() => {
+    expect run_command("", input: "Z5\nQA9\nQA76\nQA100\n") == CommandResult { stdout }
+  })
+}
+
+test "a book is found after its new neighbor, once the old one has been moved away" with scenarios {
+  stdout = """
+    1. Move P35 from position 3 to 1, at the left end. Find it just after QA76.
+    2. Move Z5 from position 4 to 6, just after QA200. Find it just after QA76.
+    6 books, 0 unreadable, 2 moves.
+
+    """
+
+  with_tool(() => {
+    expect run_command("", input: "QA9\nQA76\nP35\nZ5\nQA100\nQA200\n") == CommandResult { stdout }
+  })
+}
+
+test "a book may be found after one that has been moved already" with scenarios {
+  stdout = """
+    1. Move B7 from position 6 to 1, at the left end. Find it just after QA100.
+    2. Move Z5 from position 2 to 6, just after QA100. Find it just after B7.
+    6 books, 0 unreadable, 2 moves.
+
+    """
+
+  with_tool(() => {
+    expect run_command("", input: "Z5\nP35\nQA9\nQA76\nQA100\nB7\n") == CommandResult { stdout }
+  })
+}
+
+test "a book may be found after one that will be moved later" with scenarios {
+  stdout = """
+    1. Move P35 from position 4 to 1, at the left end. Find it just after Z5.
+    2. Move Z5 from position 4 to 6, just after QA200. Find it just after QA76.
+    6 books, 0 unreadable, 2 moves.
+
+    """
+
+  with_tool(() => {
+    expect run_command("", input: "QA9\nQA76\nZ5\nP35\nQA100\nQA200\n") == CommandResult { stdout }
+  })
+}
+
+test "the neighbor is printed as scanned, even if copy numbers are ignored" with scenarios {
+  stdout = """
+    1. Move QA9 from position 3 to 1, at the left end. Find it just after QA076 c.1.
+    4 books, 0 unreadable, 1 move.
+
+    """
+
+  with_tool(() => {
+    expect run_command("--ignore-copy-numbers", input: "QA76 c.2\nQA076   c.1\n\nQA9\nQA100\n")
+      == CommandResult { stdout }
+  })
+}
+
+test "an unreadable neighbor isn't named, whether it was there at first or only later"
+    with scenarios {
+  stdout = """
+    Can't read "QA?" at position 3 (line 3): the class letters have no number.
+    1. Move P35 from position 4 to 1, at the left end.
+    2. Move Z5 from position 5 to 7, just after QA200.
+    7 books, 1 unreadable, 2 moves.
+
+    """
+
+  with_tool(() => {
+    for arguments in ["", "--ignore-copy-numbers"] {
+      expect run_command(arguments, input: "QA9\nQA76\nQA?\nP35\nZ5\nQA100\nQA200\n")
+        == CommandResult { exit_code: 1, stdout }
+    }
   })
 }
 
@@ -70,7 +164,7 @@ test "a label with three cutters is sorted, and one with four is reported" with 
   input = "G3804 .N4 P2 S7 1999 v.12345\nG3804 .N4 P2 S7 T1\nG3804 .N4 P2 S81234\nG3804 .N4 P2\n"
   stdout = """
     Can't read "G3804 .N4 P2 S7 T1" at position 2 (line 2): it has more than three cutters.
-    1. Move G3804 .N4 P2 from position 4 to 1, at the left end.
+    1. Move G3804 .N4 P2 from position 4 to 1, at the left end. Find it just after G3804 .N4 P2 S81234.
     4 books, 1 unreadable, 1 move.
 
     """
@@ -124,8 +218,8 @@ test "work letters count after their own digits, and before any later part" with
     """
 
   stdout = """
-    1. Move PS3545 .I5 1990b from position 1 to 4, just after PS3545 .I5 1990a.
-    2. Move PS3545 .I5 Z5 from position 8 to 6, just after PS3545 .I5 1991.
+    1. Move PS3545 .I5 1990b from position 1 to 4, just after PS3545 .I5 1990a. Find it at the left end.
+    2. Move PS3545 .I5 Z5 from position 8 to 6, just after PS3545 .I5 1991. Find it just after PS3545 .I51.
     8 books, 0 unreadable, 2 moves.
 
     """
@@ -147,8 +241,8 @@ test "a journal's volumes, issues and supplement are sorted" with scenarios {
     """
 
   stdout = """
-    1. Move QA1 .A5 v.1-2 from position 6 to 1, at the left end.
-    2. Move QA1 .A5 suppl. from position 2 to 6, just after QA1 .A5 v.10.
+    1. Move QA1 .A5 v.1-2 from position 6 to 1, at the left end. Find it just after QA1 .A5 v.10.
+    2. Move QA1 .A5 suppl. from position 2 to 6, just after QA1 .A5 v.10. Find it just after QA1 .A5 v.1-2.
     6 books, 0 unreadable, 2 moves.
 
     """
@@ -186,7 +280,7 @@ test "malformed marks, work letters and copy numbers are reported" with scenario
     Can't read "QA76 no." at position 5 (line 5): a mark that needs a number has none.
     Can't read "QA76 1990bv.2" at position 6 (line 6): a part is unknown or out of place.
     Can't read "QA76 c.2A" at position 7 (line 7): a part is unknown or out of place.
-    1. Move QA1 pt.1 from position 9 to 1, at the left end.
+    1. Move QA1 pt.1 from position 9 to 1, at the left end. Find it just after QA100.
     9 books, 6 unreadable, 1 move.
 
     """
@@ -202,8 +296,8 @@ const numbered_copies = "QA76 c.10\nQA76\nQA76 c.2\nQA76 c.3\nQA76 v.1\nQA100\nQ
 
 test "copies are put in the order of their numbers" with scenarios {
   stdout = """
-    1. Move QA9 c.2 from position 7 to 1, at the left end.
-    2. Move QA76 c.10 from position 2 to 5, just after QA76 c.3.
+    1. Move QA9 c.2 from position 7 to 1, at the left end. Find it just after QA100.
+    2. Move QA76 c.10 from position 2 to 5, just after QA76 c.3. Find it just after QA9 c.2.
     7 books, 0 unreadable, 2 moves.
 
     """
@@ -216,7 +310,7 @@ test "copies are put in the order of their numbers" with scenarios {
 test "--ignore-copy-numbers lets copies stand in any order, and prints them as scanned"
     with scenarios {
   stdout = """
-    1. Move QA9 c.2 from position 7 to 1, at the left end.
+    1. Move QA9 c.2 from position 7 to 1, at the left end. Find it just after QA100.
     7 books, 0 unreadable, 1 move.
 
     """
@@ -246,7 +340,7 @@ test "invalid bytes and control characters are unreadable, and aren't printed" w
 
 test "a carriage return alone ends a line" with scenarios {
   stdout = """
-    1. Move QA100 from position 1 to 3, just after QA76.
+    1. Move QA100 from position 1 to 3, just after QA76. Find it at the left end.
     3 books, 0 unreadable, 1 move.
 
     """

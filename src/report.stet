@@ -147,7 +147,14 @@ fn Scan.describe(self, move: Move) -> Text {
     none => "at the left end"
   }
 
+  where_to_look = match move.found {
+    :at_left_end => " Find it at the left end."
+    :just_after(neighbor) => " Find it just after {@books[neighbor].label}."
+    :after_unreadable => ""
+  }
+
   "Move {@books[move.book].label} from position {move.from + 1} to {move.to + 1}, {landmark}."
+    + where_to_look
 }
 
 // The rest of this file says what the report has to be, without the code above.
@@ -182,6 +189,15 @@ spec fn instruction(books: [Book], move: Move) -> [u8] {
     + " from position {move.from + 1} to {move.to + 1}, "
     + landmark
     + "."
+    + directions(books, move)
+}
+
+spec fn directions(books: [Book], move: Move) -> [u8] {
+  match move.found {
+    :at_left_end => " Find it at the left end."
+    :just_after(neighbor) => " Find it just after " + label_of(books, neighbor) + "."
+    :after_unreadable => []
+  }
 }
 
 // `plan` only names books that are on the shelf.

@@ -37,11 +37,20 @@ test "a librarian who has only the report finds each book, and sorts the shelf" 
   moves = printed[unreadable..printed.size - 1]
   for turn, move in moves {
     (from, to) = (number_after(move, "from position "), number_after(move, " to "))
+    where_to_look = if from == 1 {
+      " Find it at the left end."
+    } else if books[from - 2].rank > 0 {
+      " Find it just after {books[from - 2].printed}."
+    } else {
+      ""
+    }
+
     book = books.remove(from - 1)
     books.insert(to - 1, book)
     expect book.rank > 0 and (to == 1 or books[to - 2].rank > 0)
     landmark = if to == 1 { "at the left end" } else { "just after {books[to - 2].printed}" }
-    expect move == "{turn + 1}. Move {book.printed} from position {from} to {to}, {landmark}."
+    expect move
+      == "{turn + 1}. Move {book.printed} from position {from} to {to}, {landmark}.{where_to_look}"
   }
 
   expect books.map(book => book.rank).filter(rank => rank > 0).is_sorted()

@@ -10,7 +10,9 @@ import subprocess
 from fractions import Fraction
 
 BOOK_COUNT = 50_000
-MOVE = re.compile(r"\d+\. Move (.+) from position (\d+) to (\d+), (?:just after (.+)|at the left end)\.")
+MOVE = re.compile(
+    r"\d+\. Move (.+) from position (\d+) to (\d+), (?:just after (.+?)|at the left end)\.( Find it .+)?"
+)
 
 rng = random.Random(1)
 
@@ -54,6 +56,13 @@ def most_that_can_stay(values):
     return len(ends)
 
 
+def where_to_look(shelf, at):
+    if at == 0:
+        return " Find it at the left end."
+    label, value = shelf[at - 1]
+    return None if value is None else f" Find it just after {label}."
+
+
 def follow_moves(shelf, *options):
     """Returns a digest of the moves' positions, in their order."""
     values = [value for _, value in shelf if value is not None]
@@ -68,7 +77,8 @@ def follow_moves(shelf, *options):
 
     moves, digest = lines[len(unreadable) :], hashlib.sha256()
     for line in moves:
-        label, source, target, neighbor = MOVE.fullmatch(line).groups()
+        label, source, target, neighbor, directions = MOVE.fullmatch(line).groups()
+        assert directions == where_to_look(shelf, int(source) - 1), line
         book, at = shelf.pop(int(source) - 1), int(target) - 1
         assert book[0] == label and book[1] is not None, line
         assert neighbor == (shelf[at - 1][0] if at > 0 else None), line

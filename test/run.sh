@@ -20,7 +20,7 @@ expect_text() {
 
 printf 'QA76 .B4\nQA9\nQA76 .B35\n' > in
 cat > expected <<'END'
-1. Move QA76 .B4 from position 1 to 3, just after QA76 .B35.
+1. Move QA76 .B4 from position 1 to 3, just after QA76 .B35. Find it at the left end.
 3 books, 0 unreadable, 1 move.
 END
 expect_exit 0 "$PROGRAM" in

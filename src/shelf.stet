@@ -32,10 +32,13 @@ pub fn plan(labels: [CallNumber?]) -> List<Move> {
   // Each move can be made when its turn comes, and names the right books.
   claim every turn, move in result { is_accurate(move, after_moves(labels.size, result[..turn])) }
 
-  // A book with an unreadable label is never moved, and is never a landmark.
-  claim every move in result {
-    is_readable(labels, move.book) and (move.after is not some(book) or is_readable(labels, book))
+  // Each book is then just where its move says to find it.
+  claim every turn, move in result {
+    is_found_there(labels, move, after_moves(labels.size, result[..turn]))
   }
+
+  // A book with an unreadable label is never moved, and is never a landmark.
+  claim every move in result { names_only_readable_books(labels, move) }
 
   claim never panics
   claim terminates
@@ -68,9 +71,7 @@ pub fn plan_ignoring_copy_numbers(labels: [CallNumber?]) -> List<Move> {
   claim if is_sorted(unnumbered, after_moves(labels.size, [])) { result.is_empty() }
 
   // A book with an unreadable label is never moved, and is never a landmark.
-  claim every move in result {
-    is_readable(labels, move.book) and (move.after is not some(book) or is_readable(labels, book))
-  }
+  claim every move in result { names_only_readable_books(labels, move) }
 
   claim never panics
   claim terminates
@@ -133,6 +134,24 @@ pub spec fn is_accurate(move: Move, books: [Int]) -> Bool {
     and move.after == books.without(move.from).get(move.to - 1)
 }
 
+// A librarian who looks where `move.found` says comes to the move's book. It only leaves the book
+// on the left unnamed if there is one, and its label can't be read.
+pub spec fn is_found_there(labels: [CallNumber?], move: Move, books: [Int]) -> Bool {
+  match move.found {
+    :at_left_end => books.first() == move.book
+    :just_after(neighbor) =>
+      books.has(neighbor) and books.get(place(books, neighbor) + 1) == move.book
+    :after_unreadable =>
+      books.get(place(books, move.book) - 1) is some(neighbor) and not is_readable(labels, neighbor)
+  }
+}
+
+pub spec fn names_only_readable_books(labels: [CallNumber?], move: Move) -> Bool {
+  is_readable(labels, move.book)
+    and (move.after is not some(book) or is_readable(labels, book))
+    and (move.found is not :just_after(neighbor) or is_readable(labels, neighbor))
+}
+
 // Returns the books with readable labels, sorted. Copies keep the order that they have, so that
 // none is moved just to pass another.
 fn shelving_order(labels: [CallNumber?]) -> List<Int> {
@@ -178,8 +197,16 @@ fn moves_around(labels: [CallNumber?], order: [Int], stays: [Bool]) -> List<Move
   claim result.size == order.size - stays.count_of(true)
   claim is_settled(order, stays, order.size, after_moves(labels.size, result))
   claim every turn, move in result { is_accurate(move, after_moves(labels.size, result[..turn])) }
+  claim every turn, move in result {
+    is_found_there(labels, move, after_moves(labels.size, result[..turn]))
+  }
+
   claim every move in result {
     order.has(move.book) and (move.after is not some(book) or order.has(book))
+  }
+
+  claim every move in result {
+    move.found is not :just_after(neighbor) or is_readable(labels, neighbor)
   }
 
   var books = List.filled_by(labels.size, book => book)

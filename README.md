@@ -11,13 +11,17 @@ They may be mixed in one scan, and line numbers count them all.
 
     $ printf 'QA76.5 .B4\nQA9\nQA76.5 .B3?\nQA76.5.B35 2004 v.2\nQA100\nP35\n' | out/shelf-order
     Can't read "QA76.5 .B3?" at position 3 (line 3): a part is unknown or out of place.
-    1. Move P35 from position 6 to 1, at the left end.
-    2. Move QA76.5 .B4 from position 2 to 5, just after QA76.5.B35 2004 v.2.
+    1. Move P35 from position 6 to 1, at the left end. Find it just after QA100.
+    2. Move QA76.5 .B4 from position 2 to 5, just after QA76.5.B35 2004 v.2. Find it just after P35.
     6 books, 1 unreadable, 2 moves.
 
 Make the moves in order. Positions count from 1, on the shelf as it stands at that move, and the
 second one is where the book ends up. They tell identical copies apart. Leave unreadable books on the
 shelf until you've finished, since positions count them too.
+
+Each move ends by saying where to find its book, once the earlier moves are made: just after the book
+on its left, or at the left end. An unreadable book is never a landmark, so if that's what is on its
+left, the sentence is left off, and you have only the position.
 
 With `--ignore-copy-numbers`, labels that differ only in their copy numbers, or in having one, are
 copies, and may stand in any order. Labels are still printed as they were scanned, and the same ones
@@ -93,6 +97,9 @@ fn main() {
 }
 ```
 
+`move.found` says where the book stands before its move: `:at_left_end`, `:just_after(book)`, where
+`book` is an index in `labels`, or `:after_unreadable`.
+
 `shelf.plan_ignoring_copy_numbers(labels)` plans as `--ignore-copy-numbers` does, and
 `number.without_copy_number()` gives the label that it goes by.
 
@@ -126,7 +133,9 @@ three cutters.
 - No shorter list of moves sorts them, where a move takes one book out and puts it back anywhere.
 - Each move can be made when its turn comes, and names the book at its position and the one that it
   lands after.
-- No move takes a book with an unreadable label, or names one as the book to land after.
+- When its turn comes, each book is just where its move says to find it. The book on its left goes
+  unnamed only if that one's label is unreadable.
+- No move takes a book with an unreadable label, or names one as the book to find it or land it after.
 
 `shelf.plan_ignoring_copy_numbers` is proved to return the moves that `shelf.plan` does for the same
 labels without their copy numbers. So all of this holds for it too, in that order, and no book is
@@ -158,6 +167,8 @@ These are only tested:
   that `parse` reads a printed `CallNumber` back.
 - That the report's words can be followed. A test follows them on generated scans, and a script on a
   shelf of 50,000 books.
+- That the moves are those that were given before they said where to find a book. That script checks
+  their order and positions.
 - That changing a scan's line endings changes none of its books, even beside invalid bytes.
 - That the right file is read, from its first line.
 - That `--ignore-copy-numbers` on the command line sets the option.

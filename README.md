@@ -118,9 +118,9 @@ them sort. For any text, it's proved that:
 - What's read is the value of each part as it's written, and there's no other way to cut the text into
   well-formed parts.
 - `<`, `<=` and `==` on labels that were read give the order in src/spelling.stet.
-- If adding more parts to a readable label leaves it readable, the shorter one goes first. If
-  copy numbers are ignored, it goes first or ties. More digits for its last number don't count as a
-  part, and nor does anything that's joined straight onto a work letter.
+- A label goes before any readable one that extends it with more parts, or may tie with it if copy
+  numbers are ignored. This rule leaves out more digits for its last number, and text that's joined
+  straight onto a work letter, as when `1990c` becomes `1990c.2`.
 - `without_copy_number` gives just what's read from the same label with its copy number left off.
 
 That can't catch damage that leaves a well-formed label. Whatever was meant, `QA76 .B352004` has one
@@ -137,19 +137,24 @@ three cutters.
   unnamed only if that one's label is unreadable.
 - No move takes a book with an unreadable label, or names one as the book to find it or land it after.
 
+These rules are about particular books, but the report names a book by its label, which its copies
+share. So `just after QA9` may fit several places on the shelf, and then only the move's positions say
+which is meant.
+
 `shelf.plan_ignoring_copy_numbers` is proved to return the moves that `shelf.plan` does for the same
-labels without their copy numbers. So all of this holds for it too, in that order, and no book is
-moved because of a copy number.
+labels without their copy numbers. So the same rules hold for it, with labels that differ only in a
+copy number counted as copies, and no book is moved because of a copy number.
 
 **The command.** For any bytes that it reads, it's proved that:
 
 - Lines end at LF, CR LF or any other CR, and nowhere else.
-- Each line that isn't blank is one book, in the order of the lines, and is read by `parse`.
+- Each line that isn't blank is one book, in the order of the lines, and is read by `parse`. A blank
+  line takes no position, and isn't reported.
 - It prints a line for each unreadable book, with its own position, line number and reason, then each
-  planned move in turn, then the totals, and nothing else. The moves are planned with copy numbers
-  ignored just when the option is set, and the option changes nothing else.
+  planned move in turn, then the totals, and nothing else.
+- The moves ignore copy numbers if the option is set, and only then. It changes nothing else.
 - A printed label has only visible ASCII, spaces and the mark U+FFFD. So it can't break its line, or
-  hide a character.
+  hold an invisible character.
 - It exits with 1 if a label is unreadable and 0 if none is, unless the report couldn't be written.
 
 The command sets no limit on a scan's size, and can't panic. Parsing, planning and wording the report
@@ -167,8 +172,8 @@ These are only tested:
   that `parse` reads a printed `CallNumber` back.
 - That the report's words can be followed. A test follows them on generated scans, and a script on a
   shelf of 50,000 books.
-- That the moves are those that were given before they said where to find a book. That script checks
-  their order and positions.
+- That adding the `Find it` sentence changed no move. The script with 50,000 books checks their order
+  and positions.
 - That changing a scan's line endings changes none of its books, even beside invalid bytes.
 - That the right file is read, from its first line.
 - That `--ignore-copy-numbers` on the command line sets the option.

@@ -394,6 +394,14 @@ test "a line that looks empty isn't a book, and a broken character ends with its
   })
 }
 
+test "the totals have a comma in a count of unreadable books too" with scenarios {
+  with_tool(() => {
+    run = run_command("", input: "QA9\n" + "???\n".repeat(1200))
+    expect run.exit_code == 1
+    expect run.stdout.lines()[1200..] == ["1,201 books, 1,200 unreadable, 0 moves."]
+  })
+}
+
 test "any bytes get a report, with no panic" (lines: List<List<u8>>) {
   scan = Scan.of(lines.join("\n"))
   expect scan.report().count("Can't read \"") >= scan.unreadable_count()

@@ -207,9 +207,15 @@ spec fn label_of(books: [Book], book: Int) -> [u8] {
 
 spec fn totals(books: [Book], moves: [Move]) -> [u8] {
   unreadable = books.count(book => book.reading is :unreadable(_))
-  counted(books.size, "book") + ", {unreadable} unreadable, " + counted(moves.size, "move") + ".\n"
+  counted(books.size, "book", "books")
+    + ", "
+    + counted(unreadable, "unreadable", "unreadable")
+    + ", "
+    + counted(moves.size, "move", "moves")
+    + ".\n"
 }
 
-spec fn counted(count: Int, noun: [u8]) -> [u8] {
-  decimal_with_commas(count) + " " + noun + if count == 1 { "" } else { "s" }
+// Every total is written in this one way.
+spec fn counted(count: Int, singular: [u8], plural: [u8]) -> [u8] {
+  decimal_with_commas(count) + " " + if count == 1 { singular } else { plural }
 }

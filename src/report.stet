@@ -130,7 +130,8 @@ pub fn Scan.report(self, ignore_copy_numbers: Bool = false) -> Text {
     report.add("{at + 1}. {@describe(move)}\n")
   }
 
-  report.add("{@books.size.with_noun("book", "books")}, {@unreadable_count()} unreadable, ")
+  report.add("{@books.size.with_noun("book", "books")}, ")
+  report.add("{@unreadable_count().with_commas()} unreadable, ")
   report.add("{moves.size.with_noun("move", "moves")}.\n")
   report
 }

@@ -55,7 +55,7 @@ test "a librarian who has only the report finds each book, and sorts the shelf" 
 
   expect books.map(book => book.rank).filter(rank => rank > 0).is_sorted()
   expect printed[printed.size - 1]
-    == "{books.size.with_noun("book")}, {unreadable} unreadable, {moves.size.with_noun("move")}."
+    == "{books.size.with_noun("book")}, {unreadable.with_commas()} unreadable, {moves.size.with_noun("move")}."
 }
 
 table Ending | text: Str {

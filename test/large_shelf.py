@@ -87,7 +87,7 @@ def follow_moves(shelf, *options):
 
     assert [value for _, value in shelf if value is not None] == sorted(values)
     assert len(moves) == len(values) - most_that_can_stay(values)
-    assert summary == f"{BOOK_COUNT:,} books, {len(unreadable)} unreadable, {len(moves):,} moves.", summary
+    assert summary == f"{BOOK_COUNT:,} books, {len(unreadable):,} unreadable, {len(moves):,} moves.", summary
     return digest.hexdigest()[:16]
 
 

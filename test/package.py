@@ -1,9 +1,11 @@
 #!/usr/bin/env python3
-# Adds the library to a new project, as a user would, and runs programs there.
+# Adds the library to a new project, by the steps in README.md, and runs programs there.
+import re
 import subprocess
 from pathlib import Path
 
 PROJECT = Path(__file__).resolve().parent.parent
+README = (PROJECT / "README.md").read_text()
 
 CALLER = """\
 import town/shelf
@@ -27,20 +29,30 @@ fn main() {
 """
 
 
-def stet(*arguments):
-    run = subprocess.run(["stet", *arguments], cwd="caller", capture_output=True, text=True)
-    assert run.returncode == 0, (arguments, run.stdout, run.stderr)
+def blocks(language):
+    found = re.findall(rf"^```{language}\n(.*?)^```$", README, re.MULTILINE | re.DOTALL)
+    assert found, f"README.md has no {language} block"
+    return found
+
+
+def shell(commands):
+    run = subprocess.run(["sh", "-ec", commands], capture_output=True, text=True)
+    assert run.returncode == 0, (commands, run.stdout, run.stderr)
     return run.stdout
 
 
 def output_of(program):
-    Path("caller/src/main.stet").write_text(program)
-    return stet("run", "src/main.stet")
+    Path("catalog/src/main.stet").write_text(program)
+    return shell("cd catalog; stet run src/main.stet")
 
 
-Path("caller").mkdir()
-stet("new", ".", "tool", "empty")
-stet("add", PROJECT, "town/shelf")
+# The steps start beside this project, and make one named catalog. It's given no grants.
+Path("shelf-order").symlink_to(PROJECT)
+[steps] = blocks("sh")
+shell(steps)
+
+outputs = [output_of(example) for example in blocks("stet")]
+assert outputs == blocks("text"), outputs
 
 output = output_of(CALLER)
 assert output == "true\nit doesn't start with capital letters\n0 to 3, true\n1 or 0\nQA76\n", output

@@ -27,6 +27,8 @@
     off, and the same labels are unreadable. The other rules hold with the option too.
 13. When I make the moves in order, each book is just where its move tells me to find it.
 14. Saying where to find the books changes none of the moves, their order or their positions.
+15. One `stet add` gives another project all that README.md offers of the library, and it needs no
+    grants. The command uses that same code.
 
 ## Other rules
 - A missing part goes first, so the order is `QA76 c.2`, `QA76 v.2`, `QA76 2004`, `QA76 .B35`.

@@ -71,15 +71,24 @@ three, so it's still read as one label.
 
 ## The library
 
-It's src/call_number.stet and src/shelf.stet, with what they import from src/, and it does no input or
-output. From a file in src/:
+It's the package in the folder shelf/, which the command uses too. It does no input or output, so it
+needs no grants. If this project is in a folder named shelf-order, these steps make a new one beside
+it, and add the library. For a project that you already have, the last is enough.
+
+```sh
+stet new catalog tool empty
+cd catalog
+stet add ../shelf-order/shelf town/shelf
+```
+
+Put this in that project's src/main.stet:
 
 ```stet
-import ./call_number { CallNumber }
-import ./shelf
+import town/shelf
+import town/shelf/call_number { CallNumber }
 
 fn main() {
-  Console.print("{call_number.parse("QA76 .B35") < call_number.parse("QA76 .B4")}")  // true
+  Console.print("{call_number.parse("QA76 .B35") < call_number.parse("QA76 .B4")}")
 
   var labels = List<CallNumber?>()
   for text in ["QA100", "QA9", "smudge", "QA76"] {
@@ -92,9 +101,17 @@ fn main() {
     labels.push(number)
   }
 
-  // The library counts from 0, so this prints "0 to 3".
+  // The library counts from 0.
   for move in shelf.plan(labels) { Console.print("{move.from} to {move.to}") }
 }
+```
+
+Then `stet run src/main.stet` prints:
+
+```text
+true
+smudge: it doesn't start with capital letters
+0 to 3
 ```
 
 `move.found` says where the book stands before its move: `:at_left_end`, `:just_after(book)`, where
@@ -109,7 +126,7 @@ minute.
 
 ## What's proved, and what's tested
 
-**Labels.** src/spelling.stet says, apart from the parser, what a well-formed label is and how two of
+**Labels.** shelf/spelling.stet says, apart from the parser, what a well-formed label is and how two of
 them sort. For any text, it's proved that:
 
 - `call_number.parse` reads it if it's well formed, and otherwise refuses it. So it refuses a label
@@ -117,7 +134,7 @@ them sort. For any text, it's proved that:
   range that doesn't rise.
 - What's read is the value of each part as it's written, and there's no other way to cut the text into
   well-formed parts.
-- `<`, `<=` and `==` on labels that were read give the order in src/spelling.stet.
+- `<`, `<=` and `==` on labels that were read give the order in shelf/spelling.stet.
 - A label goes before any readable one that extends it with more parts, or may tie with it if copy
   numbers are ignored. This rule leaves out more digits for its last number, and text that's joined
   straight onto a work letter, as when `1990c` becomes `1990c.2`.
@@ -162,7 +179,7 @@ always finish. All of this supposes that memory doesn't run out, and relies on S
 
 These are only tested:
 
-- That src/spelling.stet says what this page does. A script compares the command with a regular
+- That shelf/spelling.stet says what this page does. A script compares the command with a regular
   expression and exact fractions, on labels with stray or missing spaces, dots, zeros and hyphens,
   with the option and without.
 - That labels which were read before work letters, the other marks and copy numbers were added are
@@ -177,4 +194,5 @@ These are only tested:
 - That changing a scan's line endings changes none of its books, even beside invalid bytes.
 - That the right file is read, from its first line.
 - That `--ignore-copy-numbers` on the command line sets the option.
+- That another project can add the library. A script follows the steps above, and runs the example.
 - `--help`, and what happens when a scan can't be opened or the output is lost.

@@ -1,8 +1,8 @@
 // Reads the lines of a scan, and words the moves for a librarian, who counts from 1.
 part proofs/lines
 
-import ./call_number { CallNumber, Unreadable }
-import ./shelf { Move }
+import shelf { Move }
+import shelf/call_number { CallNumber, Unreadable }
 
 type Reading = readable(CallNumber) | unreadable(Unreadable)
 

@@ -1,6 +1,6 @@
 #!/usr/bin/env python3
 # Compares the built program with a regular expression written from README.md. The proofs trust
-# src/spelling.stet to say what a label is and how it sorts, so this is a second opinion on that.
+# shelf/spelling.stet to say what a label is and how it sorts, so this is a second opinion on that.
 import itertools
 import os
 import re

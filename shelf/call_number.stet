@@ -1,11 +1,13 @@
 // Reads and compares call numbers, the shelving labels on spines, such as "QA76.5 .B35 2004 v.2".
+pub module
+
 part proofs/parsing, proofs/one_reading, proofs/order, proofs/extending
 
 import scan { Scanner }
 import ./spelling { Spelling }
 
 // The only spacing that's forgiven. A carriage return may be all that divides two books' labels.
-pub const blanks = ascii_set(" \t")
+pub const blanks: AsciiSet = ascii_set(" \t")
 
 const capitals = ascii_set_where(c => c is 'A'..='Z')
 const lower_case = ascii_set_where(c => c is 'a'..='z')
@@ -63,7 +65,7 @@ pub type CallNumber {
   copy_number: OptionalNumber,
 }
 
-CallNumber is Ordered
+pub CallNumber is Ordered
 
 // Labels that differ only in their copy numbers, or in having one, are equal after this.
 pub fn CallNumber.without_copy_number(take self) -> CallNumber {
@@ -449,7 +451,7 @@ fn whole_number_of(written: Str) -> Int {
 fn fraction_of(written: Str) -> Fraction { written.trim_end_chars("0") }
 
 // The label in its usual spelling, which `parse` reads back as the same call number.
-CallNumber is Shown {
+pub CallNumber is Shown {
   fn text(self) -> Text {
     var label = "{@class_letters}{@class_whole}"
     if not @class_fraction.is_empty() { label.add(".{@class_fraction}") }

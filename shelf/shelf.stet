@@ -2,6 +2,8 @@
 //
 // A shelf is given as its labels from left to right, with none for a label that can't be read. A
 // book is known by its index in that list, and a position is an index in the shelf as it stands.
+pub module
+
 part proofs/shelf
 
 import ./call_number { CallNumber }

@@ -1,5 +1,6 @@
 // What a label looks like and how labels sort, for claims. Nothing here is built, and it shares
-// nothing with the parser.
+// nothing with the parser. It's public because the claims in call_number.stet are stated with it.
+pub module
 
 // A label as it's written, cut into its parts. Each `gap` is the spacing before a part.
 pub spec data Spelling {

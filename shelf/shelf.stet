@@ -13,6 +13,20 @@ import ./rising
 // `to`. That's just to the right of the book `after`, or at the left end if `after` is none.
 pub data Move { book: Int, from: Int, to: Int, after: Int?, found: Whereabouts }
 
+// Makes this move in a list that has a number for each book on the shelf, from left to right. Only
+// the books that it passes are shifted, which is quicker than removing it and inserting it again.
+pub fn Move.make(self, edit books: [Int]) {
+  require 0 <= @from < books.size, 0 <= @to < books.size
+
+  spec others = (old books).without(@from)
+  claim books == others[..@to] + [(old books)[@from]] + others[@to..]
+
+  book = books[@from]
+  for at in @from..@to { books[at] = books[at + 1] }
+  for at in reverse @to..@from { books[at + 1] = books[at] }
+  books[@to] = book
+}
+
 // Where a book stands when its move's turn comes. The book on its left isn't named if that one's
 // label is unreadable, since such a book is never a landmark.
 pub type Whereabouts = at_left_end | just_after(Int) | after_unreadable
@@ -223,13 +237,13 @@ fn moves_around(labels: [CallNumber?], order: [Int], stays: [Bool]) -> List<Move
 
     spec before = books
     from = position_of(books, book)
-    found = whereabouts(labels, books, from)
-    books.remove(from)
     after = order.get(rank - 1)
-    to = if after is some(neighbor) { position_of(books, neighbor) + 1 } else { 0 }
-    books.insert(to, book)
+    gap = if after is some(neighbor) { position_of(books, neighbor) + 1 } else { 0 }
+    to = if gap > from { gap - 1 } else { gap }  // Taking the book out shifts those on its right.
+    move = Move { book, from, to, after, found: whereabouts(labels, books, from) }
+    move.make(edit books)
     proof move_settles(order, stays, rank, before, from, to, books)
-    moves.push(Move { book, from, to, after, found })
+    moves.push(move)
   }
 
   moves

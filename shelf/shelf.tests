@@ -26,6 +26,15 @@ test "positions count unreadable books, and allow for earlier moves" {
   ]
 }
 
+test "making a move is taking its book out and putting it back" {
+  (from, to) = (each(0..5), each(0..5))
+  var books = List.filled_by(5, book => book), expected = copy books
+  Move { book: from, from, to, after: none, found: :at_left_end }.make(edit books)
+  expected.remove(from)
+  expected.insert(to, from)
+  expect books == expected
+}
+
 // In the model, a book is just a number that sorts as its label does, or 0 if that's unreadable.
 fn is_in_order(shelf: [Int]) -> Bool { shelf.filter(value => value != 0).is_sorted() }
 

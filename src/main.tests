@@ -51,6 +51,34 @@ test "unreadable labels are reported, and the other books are still sorted" with
   })
 }
 
+test "an unreadable book is reported with where it stands after the moves" with scenarios {
+  stdout = """
+    Can't read "???" at position 3 (line 3): it doesn't start with capital letters. It ends up at position 5, just after QA76.
+    1. Move P35 from position 5 to 1, at the left end. Find it just after QA100.
+    2. Move P36 from position 6 to 2, just after P35. Find it just after QA100.
+    6 books, 1 unreadable, 2 moves.
+
+    """
+
+  with_tool(() => {
+    expect run_command("", input: "QA9\nQA76\n???\nQA100\nP35\nP36\n")
+      == CommandResult { exit_code: 1, stdout }
+  })
+}
+
+test "an unreadable book may end up at the left end, or after another" with scenarios {
+  stdout = """
+    Can't read "???" at position 1 (line 1): it doesn't start with capital letters. It ends up at position 1, at the left end.
+    Can't read "!!!" at position 2 (line 3): it doesn't start with capital letters. It ends up at position 2.
+    3 books, 2 unreadable, 0 moves.
+
+    """
+
+  with_tool(() => {
+    expect run_command("", input: "???\n\n!!!\nQA9\n") == CommandResult { exit_code: 1, stdout }
+  })
+}
+
 test "a move names the book that its own stands just after" with scenarios {
   stdout = """
     1. Move P35 from position 3 to 1, at the left end. Find it just after QA76.
@@ -398,7 +426,10 @@ test "the totals have a comma in a count of unreadable books too" with scenarios
   with_tool(() => {
     run = run_command("", input: "QA9\n" + "???\n".repeat(1200))
     expect run.exit_code == 1
-    expect run.stdout.lines()[1200..] == ["1,201 books, 1,200 unreadable, 0 moves."]
+    expect run.stdout.lines()[1199..] == [
+      "Can't read \"???\" at position 1201 (line 1201): it doesn't start with capital letters. It ends up at position 1201.",
+      "1,201 books, 1,200 unreadable, 0 moves.",
+    ]
   })
 }
 

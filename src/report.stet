@@ -102,15 +102,20 @@ pub fn Scan.report(self, ignore_copy_numbers: Bool = false) -> Text {
     shelf.plan(labels_of(@books))
   }
 
+  spec finished = shelf.after_moves(@books.size, planned)
+
   // It has a line for each unreadable book, one for each planned move, the totals, and no more.
-  claim result == complaints(@books) + instructions(@books, planned) + totals(@books, planned)
+  claim result
+    == complaints(@books, finished, @books.size)
+      + instructions(@books, planned)
+      + totals(@books, planned)
 
   claim never panics
   claim terminates
 
   var report = ""
   for at, book in @books {
-    invariant report == complaints(@books[..at])
+    invariant report == complaints(@books, finished, at)
 
     :unreadable(reason) = book.reading else continue
     report.add("Can't read \"{book.label}\" at position {at + 1} (line {book.line_number}): ")
@@ -125,7 +130,8 @@ pub fn Scan.report(self, ignore_copy_numbers: Bool = false) -> Text {
   }
 
   for at, move in moves {
-    invariant report == complaints(@books) + instructions(@books, moves[..at])
+    invariant report
+      == complaints(@books, finished, @books.size) + instructions(@books, moves[..at])
 
     report.add("{at + 1}. {@describe(move)}\n")
   }
@@ -164,13 +170,28 @@ spec fn labels_of(books: [Book]) -> [CallNumber?] {
   books.map(book => if book.reading is :readable(number) { some(number) } else { none })
 }
 
-// The last of these books is at position `books.size`.
-spec fn complaints(books: [Book]) -> [u8] {
-  book = books.last() else return []
-  earlier = complaints(books[..books.size - 1])
+// The lines for the first `count` books of the scan. `finished` has the books from left to right,
+// once all the moves are made.
+spec fn complaints(books: [Book], finished: [Int], count: Int) -> [u8] {
+  decreases count
+
+  book = books.get(count - 1) else return []
+  earlier = complaints(books, finished, count - 1)
   :unreadable(reason) = book.reading else return earlier
   earlier
-    + "Can't read \"{book.label}\" at position {books.size} (line {book.line_number}): {reason.message}.\n"
+    + "Can't read \"{book.label}\" at position {count} (line {book.line_number}): {reason.message}. "
+    + ending(books, finished, finished.find(count - 1) else -1)
+    + "\n"
+}
+
+spec fn ending(books: [Book], finished: [Int], position: Int) -> [u8] {
+  neighbor = finished.get(position - 1) else return "It ends up at position 1, at the left end."
+  if not is_readable(books, neighbor) { return "It ends up at position {position + 1}." }
+  "It ends up at position {position + 1}, just after " + label_of(books, neighbor) + "."
+}
+
+spec fn is_readable(books: [Book], book: Int) -> Bool {
+  0 <= book < books.size and books[book].reading is :readable(_)
 }
 
 spec fn instructions(books: [Book], moves: [Move]) -> [u8] {

@@ -53,6 +53,22 @@ test "a librarian who has only the report finds each book, and sorts the shelf" 
       == "{turn + 1}. Move {book.printed} from position {from} to {to}, {landmark}.{where_to_look}"
   }
 
+  // No move takes an unreadable book, so they're still in the order of their lines.
+  var found = 0
+  for at, book in books {
+    if book.rank > 0 { continue }
+    landmark = if at == 0 {
+      ", at the left end"
+    } else if books[at - 1].rank > 0 {
+      ", just after {books[at - 1].printed}"
+    } else {
+      ""
+    }
+
+    expect printed[found].ends_with(". It ends up at position {at + 1}{landmark}.")
+    found += 1
+  }
+
   expect books.map(book => book.rank).filter(rank => rank > 0).is_sorted()
   expect printed[printed.size - 1]
     == "{books.size.with_noun("book")}, {unreadable.with_commas()} unreadable, {moves.size.with_noun("move")}."

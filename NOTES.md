@@ -1,10 +1,7 @@
 # Notes
 
 ## Open questions about the spec
-- How should a move say where to find a book that stands just after one with an unreadable label?
-  Every move is meant to name the book on its left, but rule 5 forbids using that one as a landmark,
-  and naming a readable one further left would break rule 13. So that move has no `Find it` sentence,
-  and gives only its position, as it always did.
+None.
 
 ## Rules that must always hold
 1. If I follow the moves in order, the books with readable labels end up sorted, and none is lost.
@@ -29,6 +26,7 @@
 14. Saying where to find the books changes none of the moves, their order or their positions.
 15. One `stet add` gives another project all that README.md offers of the library, and it needs no
     grants. The command uses that same code.
+16. Once I've made all the moves, each unreadable book is just where the report says that it ends up.
 
 ## Other rules
 - A missing part goes first, so the order is `QA76 c.2`, `QA76 v.2`, `QA76 2004`, `QA76 .B35`.

@@ -10,7 +10,7 @@ each line, from left to right. A line ends at LF, at CR LF, which is one ending,
 They may be mixed in one scan, and line numbers count them all.
 
     $ printf 'QA76.5 .B4\nQA9\nQA76.5 .B3?\nQA76.5.B35 2004 v.2\nQA100\nP35\n' | out/shelf-order
-    Can't read "QA76.5 .B3?" at position 3 (line 3): a part is unknown or out of place.
+    Can't read "QA76.5 .B3?" at position 3 (line 3): a part is unknown or out of place. It ends up at position 3, just after QA9.
     1. Move P35 from position 6 to 1, at the left end. Find it just after QA100.
     2. Move QA76.5 .B4 from position 2 to 5, just after QA76.5.B35 2004 v.2. Find it just after P35.
     6 books, 1 unreadable, 2 moves.
@@ -22,6 +22,10 @@ shelf until you've finished, since positions count them too.
 Each move ends by saying where to find its book, once the earlier moves are made: just after the book
 on its left, or at the left end. An unreadable book is never a landmark, so if that's what is on its
 left, the sentence is left off, and you have only the position.
+
+An unreadable book's line gives its position in the scan, and then where it ends up once all the moves
+are made: its position then, and that it's at the left end or just after the book on its left. If that
+book is unreadable too, you have only the position.
 
 With `--ignore-copy-numbers`, labels that differ only in their copy numbers, or in having one, are
 copies, and may stand in any order. Labels are still printed as they were scanned, and the same ones
@@ -169,7 +173,10 @@ copy number counted as copies, and no book is moved because of a copy number.
   line takes no position, and isn't reported.
 - It prints a line for each unreadable book, with its own position, line number and reason, then each
   planned move in turn, then the totals, and nothing else.
-- The moves ignore copy numbers if the option is set, and only then. It changes nothing else.
+- Once all the moves are made, each unreadable book is at the position where its line says that it ends
+  up, and just after any book that the line names.
+- The moves ignore copy numbers if the option is set, and only then. It changes the rest of the report
+  only by changing the moves.
 - A printed label has only visible ASCII, spaces and the mark U+FFFD. So it can't break its line, or
   hold an invisible character.
 - It exits with 1 if a label is unreadable and 0 if none is, unless the report couldn't be written.

@@ -38,8 +38,8 @@ test "an empty or sorted shelf needs no moves" with scenarios {
 
 test "unreadable labels are reported, and the other books are still sorted" with scenarios {
   stdout = """
-    Can't read "QA76 .B3 5" at position 2 (line 3): a year needs four digits.
-    Can't read "???" at position 5 (line 6): it doesn't start with capital letters.
+    Can't read "QA76 .B3 5" at position 2 (line 3): a year needs four digits. It ends up at position 1, at the left end.
+    Can't read "???" at position 5 (line 6): it doesn't start with capital letters. It ends up at position 5, just after Z 1.
     1. Move Z 1 from position 1 to 4, just after QA77. Find it at the left end.
     5 books, 2 unreadable, 1 move.
 
@@ -158,7 +158,7 @@ test "the neighbor is printed as scanned, even if copy numbers are ignored" with
 test "an unreadable neighbor isn't named, whether it was there at first or only later"
     with scenarios {
   stdout = """
-    Can't read "QA?" at position 3 (line 3): the class letters have no number.
+    Can't read "QA?" at position 3 (line 3): the class letters have no number. It ends up at position 4, just after QA76.
     1. Move P35 from position 4 to 1, at the left end.
     2. Move Z5 from position 5 to 7, just after QA200.
     7 books, 1 unreadable, 2 moves.
@@ -175,7 +175,7 @@ test "an unreadable neighbor isn't named, whether it was there at first or only 
 
 test "a shelf that's scanned onto one line is reported" with scenarios {
   stdout = """
-    Can't read "E184 .A1 E99 .C5 F3 .B2 D1 .A5" at position 1 (line 1): it has more than three cutters.
+    Can't read "E184 .A1 E99 .C5 F3 .B2 D1 .A5" at position 1 (line 1): it has more than three cutters. It ends up at position 1, at the left end.
     1 book, 1 unreadable, 0 moves.
 
     """
@@ -191,7 +191,7 @@ test "a shelf that's scanned onto one line is reported" with scenarios {
 test "a label with three cutters is sorted, and one with four is reported" with scenarios {
   input = "G3804 .N4 P2 S7 1999 v.12345\nG3804 .N4 P2 S7 T1\nG3804 .N4 P2 S81234\nG3804 .N4 P2\n"
   stdout = """
-    Can't read "G3804 .N4 P2 S7 T1" at position 2 (line 2): it has more than three cutters.
+    Can't read "G3804 .N4 P2 S7 T1" at position 2 (line 2): it has more than three cutters. It ends up at position 3, just after G3804 .N4 P2 S7 1999 v.12345.
     1. Move G3804 .N4 P2 from position 4 to 1, at the left end. Find it just after G3804 .N4 P2 S81234.
     4 books, 1 unreadable, 1 move.
 
@@ -204,8 +204,8 @@ test "a label with three cutters is sorted, and one with four is reported" with 
 
 test "a shelf marker and a barcode are reported, and aren't moved" with scenarios {
   stdout = """
-    Can't read "SHELF 3" at position 1 (line 1): it has more than three class letters.
-    Can't read "B000123456" at position 4 (line 4): the class number's whole part has more than four digits.
+    Can't read "SHELF 3" at position 1 (line 1): it has more than three class letters. It ends up at position 1, at the left end.
+    Can't read "B000123456" at position 4 (line 4): the class number's whole part has more than four digits. It ends up at position 4, just after QA76.
     5 books, 2 unreadable, 0 moves.
 
     """
@@ -218,9 +218,9 @@ test "a shelf marker and a barcode are reported, and aren't moved" with scenario
 
 test "a class has up to three letters and four whole digits, counting zeros" with scenarios {
   stdout = """
-    Can't read "KFNA1" at position 3 (line 3): it has more than three class letters.
-    Can't read "KFN10000" at position 4 (line 4): the class number's whole part has more than four digits.
-    Can't read "KFN00076" at position 5 (line 5): the class number's whole part has more than four digits.
+    Can't read "KFNA1" at position 3 (line 3): it has more than three class letters. It ends up at position 4, just after KFN9999.
+    Can't read "KFN10000" at position 4 (line 4): the class number's whole part has more than four digits. It ends up at position 5.
+    Can't read "KFN00076" at position 5 (line 5): the class number's whole part has more than four digits. It ends up at position 6.
     1. Move KFN0076 from position 6 to 1, at the left end.
     6 books, 3 unreadable, 1 move.
 
@@ -302,12 +302,12 @@ test "malformed marks, work letters and copy numbers are reported" with scenario
     """
 
   stdout = """
-    Can't read "QA76 v.2 vol.3" at position 2 (line 2): a kind of mark is repeated.
-    Can't read "QA76 c.2 v.1" at position 3 (line 3): a part is unknown or out of place.
-    Can't read "QA76 v.3-3" at position 4 (line 4): a range doesn't rise from its first number to its second.
-    Can't read "QA76 no." at position 5 (line 5): a mark that needs a number has none.
-    Can't read "QA76 1990bv.2" at position 6 (line 6): a part is unknown or out of place.
-    Can't read "QA76 c.2A" at position 7 (line 7): a part is unknown or out of place.
+    Can't read "QA76 v.2 vol.3" at position 2 (line 2): a kind of mark is repeated. It ends up at position 3, just after QA9.
+    Can't read "QA76 c.2 v.1" at position 3 (line 3): a part is unknown or out of place. It ends up at position 4.
+    Can't read "QA76 v.3-3" at position 4 (line 4): a range doesn't rise from its first number to its second. It ends up at position 5.
+    Can't read "QA76 no." at position 5 (line 5): a mark that needs a number has none. It ends up at position 6.
+    Can't read "QA76 1990bv.2" at position 6 (line 6): a part is unknown or out of place. It ends up at position 7.
+    Can't read "QA76 c.2A" at position 7 (line 7): a part is unknown or out of place. It ends up at position 8.
     1. Move QA1 pt.1 from position 9 to 1, at the left end. Find it just after QA100.
     9 books, 6 unreadable, 1 move.
 
@@ -354,8 +354,8 @@ test "--ignore-copy-numbers lets copies stand in any order, and prints them as s
 
 test "invalid bytes and control characters are unreadable, and aren't printed" with scenarios {
   stdout = """
-    Can't read "A1\u{fffd}" at position 1 (line 1): a part is unknown or out of place.
-    Can't read "A2\u{fffd}[2J" at position 2 (line 2): a part is unknown or out of place.
+    Can't read "A1\u{fffd}" at position 1 (line 1): a part is unknown or out of place. It ends up at position 1, at the left end.
+    Can't read "A2\u{fffd}[2J" at position 2 (line 2): a part is unknown or out of place. It ends up at position 2.
     2 books, 2 unreadable, 0 moves.
 
     """
@@ -380,7 +380,7 @@ test "a carriage return alone ends a line" with scenarios {
 
 test "line endings may be mixed, and line numbers count them all" with scenarios {
   stdout = """
-    Can't read "QA?" at position 3 (line 4): the class letters have no number.
+    Can't read "QA?" at position 3 (line 4): the class letters have no number. It ends up at position 3, just after QA76.
     3 books, 1 unreadable, 0 moves.
 
     """
@@ -393,9 +393,9 @@ test "line endings may be mixed, and line numbers count them all" with scenarios
 
 test "a character that's invisible, or looks like an allowed one, is marked" with scenarios {
   stdout = """
-    Can't read "QA76\u{fffd}.B35" at position 1 (line 1): a part is unknown or out of place.
-    Can't read "\u{fffd}QA77" at position 2 (line 2): it doesn't start with capital letters.
-    Can't read "\u{fffd}35" at position 3 (line 3): it doesn't start with capital letters.
+    Can't read "QA76\u{fffd}.B35" at position 1 (line 1): a part is unknown or out of place. It ends up at position 1, at the left end.
+    Can't read "\u{fffd}QA77" at position 2 (line 2): it doesn't start with capital letters. It ends up at position 2.
+    Can't read "\u{fffd}35" at position 3 (line 3): it doesn't start with capital letters. It ends up at position 3.
     3 books, 3 unreadable, 0 moves.
 
     """
@@ -410,8 +410,8 @@ test "a character that's invisible, or looks like an allowed one, is marked" wit
 test "a line that looks empty isn't a book, and a broken character ends with its line"
     with scenarios {
   stdout = """
-    Can't read "A1\u{fffd}" at position 1 (line 4): a part is unknown or out of place.
-    Can't read "\u{fffd}" at position 3 (line 6): it doesn't start with capital letters.
+    Can't read "A1\u{fffd}" at position 1 (line 4): a part is unknown or out of place. It ends up at position 1, at the left end.
+    Can't read "\u{fffd}" at position 3 (line 6): it doesn't start with capital letters. It ends up at position 3, just after A2.
     3 books, 2 unreadable, 0 moves.
 
     """

@@ -94,7 +94,7 @@ pub fn Scan.unreadable_count(self) -> Int {
   @books.count(book => book.reading is :unreadable(_))
 }
 
-// Lists the unreadable labels first, since their positions are the ones before any move.
+// Lists the unreadable labels first, each with its position before the moves and after them.
 pub fn Scan.report(self, ignore_copy_numbers: Bool = false) -> Text {
   spec planned = if ignore_copy_numbers {
     shelf.plan_ignoring_copy_numbers(labels_of(@books))
@@ -113,15 +113,6 @@ pub fn Scan.report(self, ignore_copy_numbers: Bool = false) -> Text {
   claim never panics
   claim terminates
 
-  var report = ""
-  for at, book in @books {
-    invariant report == complaints(@books, finished, at)
-
-    :unreadable(reason) = book.reading else continue
-    report.add("Can't read \"{book.label}\" at position {at + 1} (line {book.line_number}): ")
-    report.add("{reason.message}.\n")
-  }
-
   labels = @books.map(book => book.call_number())
   moves = if ignore_copy_numbers {
     shelf.plan_ignoring_copy_numbers(labels)
@@ -129,13 +120,16 @@ pub fn Scan.report(self, ignore_copy_numbers: Bool = false) -> Text {
     shelf.plan(labels)
   }
 
-  for at, move in moves {
-    invariant report
-      == complaints(@books, finished, @books.size) + instructions(@books, moves[..at])
+  var standing = List.filled_by(@books.size, book => book), steps = ""
+  for turn, move in moves {
+    invariant standing == shelf.after_moves(@books.size, moves[..turn])
+    invariant steps == instructions(@books, moves[..turn])
 
-    report.add("{at + 1}. {@describe(move)}\n")
+    steps.add("{turn + 1}. {@describe(move)}\n")
+    move.make(edit standing)
   }
 
+  var report = @list_unreadable(standing) + steps
   report.add("{@books.size.with_noun("book", "books")}, ")
   report.add("{@unreadable_count().with_commas()} unreadable, ")
   report.add("{moves.size.with_noun("move", "moves")}.\n")
@@ -144,6 +138,36 @@ pub fn Scan.report(self, ignore_copy_numbers: Bool = false) -> Text {
 
 fn Book.call_number(self) -> CallNumber? {
   if @reading is :readable(number) { number } else { none }
+}
+
+fn Scan.list_unreadable(self, finished: [Int]) -> Text {
+  proved require is_permutation(finished, range_list(0, @books.size))
+  proved require finished.all_distinct(book => book)
+
+  claim result == complaints(@books, finished, @books.size)
+
+  var positions = List.filled(finished.size, 0)
+  for position, book in finished { positions[book] = position }
+
+  var lines = ""
+  for at, book in @books {
+    invariant lines == complaints(@books, finished, at)
+
+    :unreadable(reason) = book.reading else continue
+    lines.add("Can't read \"{book.label}\" at position {at + 1} (line {book.line_number}): ")
+    lines.add("{reason.message}. {@describe_ending(finished, positions[at])}\n")
+  }
+
+  lines
+}
+
+fn Scan.describe_ending(self, finished: [Int], position: Int) -> Text {
+  claim result == ending(@books, finished, position)
+
+  if position == 0 { return "It ends up at position 1, at the left end." }
+  neighbor = @books[finished[position - 1]]
+  if neighbor.reading is :unreadable(_) { return "It ends up at position {position + 1}." }
+  "It ends up at position {position + 1}, just after {neighbor.label}."
 }
 
 fn Scan.describe(self, move: Move) -> Text {

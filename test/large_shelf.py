@@ -63,6 +63,13 @@ def where_to_look(shelf, at):
     return None if value is None else f" Find it just after {label}."
 
 
+def where_it_ends_up(shelf, at):
+    if at == 0:
+        return " It ends up at position 1, at the left end."
+    label, value = shelf[at - 1]
+    return f" It ends up at position {at + 1}" + ("." if value is None else f", just after {label}.")
+
+
 def follow_moves(shelf, *options):
     """Returns a digest of the moves' positions, in their order."""
     values = [value for _, value in shelf if value is not None]
@@ -84,6 +91,10 @@ def follow_moves(shelf, *options):
         assert neighbor == (shelf[at - 1][0] if at > 0 else None), line
         shelf.insert(at, book)
         digest.update(f"{source} {target}\n".encode())
+
+    endings = [where_it_ends_up(shelf, at) for at, (_, value) in enumerate(shelf) if value is None]
+    for ending, line in zip(endings, lines):
+        assert line.endswith(ending), line
 
     assert [value for _, value in shelf if value is not None] == sorted(values)
     assert len(moves) == len(values) - most_that_can_stay(values)

@@ -173,6 +173,46 @@ test "an unreadable neighbor isn't named, whether it was there at first or only 
   })
 }
 
+test "a move says which of several copies it means" with scenarios {
+  stdout = """
+    1. Move QA2 from position 2 to 4, just after QA1 (3 of 3 from the left). Find it just after QA1 (1 of 3 from the left).
+    5 books, 0 unreadable, 1 move.
+
+    """
+
+  with_tool(() => {
+    expect run_command("", input: "QA1\nQA2\nQA1\nQA1\nQA2\n") == CommandResult { stdout }
+  })
+}
+
+test "the book in my hand isn't counted among the copies" with scenarios {
+  stdout = """
+    1. Move QA1 from position 5 to 2, just after QA1 (1 of 2 from the left). Find it just after QA9.
+    2. Move QA1 from position 6 to 3, just after QA1 (2 of 2 from the left). Find it just after QA9.
+    6 books, 0 unreadable, 2 moves.
+
+    """
+
+  with_tool(() => {
+    expect run_command("", input: "QA1\nQA5\nQA7\nQA9\nQA1\nQA1\n") == CommandResult { stdout }
+  })
+}
+
+test "copies are counted by their printed labels, even if copy numbers are ignored" with scenarios {
+  input = "QA76 c.2\nQA76 c.1\nZ5\nQA76   c.2\n???\nQA100\n"
+  stdout = """
+    Can't read "???" at position 5 (line 5): it doesn't start with capital letters. It ends up at position 4, just after QA76 c.2 (2 of 2 from the left).
+    1. Move Z5 from position 3 to 6, just after QA100. Find it just after QA76 c.1.
+    6 books, 1 unreadable, 1 move.
+
+    """
+
+  with_tool(() => {
+    expect run_command("--ignore-copy-numbers", input: input)
+      == CommandResult { exit_code: 1, stdout }
+  })
+}
+
 test "a shelf that's scanned onto one line is reported" with scenarios {
   stdout = """
     Can't read "E184 .A1 E99 .C5 F3 .B2 D1 .A5" at position 1 (line 1): it has more than three cutters. It ends up at position 1, at the left end.

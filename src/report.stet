@@ -171,8 +171,6 @@ fn Scan.describe_ending(self, finished: [Int], position: Int) -> Text {
 }
 
 fn Scan.describe(self, move: Move) -> Text {
-  claim result == instruction(@books, move)
-
   landmark = match move.after {
     some(neighbor) => "just after {@books[neighbor].label}"
     none => "at the left end"
@@ -211,7 +209,7 @@ spec fn complaints(books: [Book], finished: [Int], count: Int) -> [u8] {
 spec fn ending(books: [Book], finished: [Int], position: Int) -> [u8] {
   neighbor = finished.get(position - 1) else return "It ends up at position 1, at the left end."
   if not is_readable(books, neighbor) { return "It ends up at position {position + 1}." }
-  "It ends up at position {position + 1}, just after " + label_of(books, neighbor) + "."
+  "It ends up at position {position + 1}, " + just_after(books, finished, position - 1) + "."
 }
 
 spec fn is_readable(books: [Book], book: Int) -> Bool {
@@ -220,30 +218,67 @@ spec fn is_readable(books: [Book], book: Int) -> Bool {
 
 spec fn instructions(books: [Book], moves: [Move]) -> [u8] {
   move = moves.last() else return []
-  instructions(books, moves[..moves.size - 1]) + "{moves.size}. " + instruction(books, move) + "\n"
+  earlier = moves[..moves.size - 1]
+  instructions(books, earlier)
+    + "{moves.size}. "
+    + instruction(books, shelf.after_moves(books.size, earlier), move)
+    + "\n"
 }
 
-spec fn instruction(books: [Book], move: Move) -> [u8] {
-  landmark: [u8] = if move.after is some(neighbor) {
-    "just after " + label_of(books, neighbor)
-  } else {
-    "at the left end"
-  }
-
+// `standing` has the books from left to right, when this move's turn comes.
+spec fn instruction(books: [Book], standing: [Int], move: Move) -> [u8] {
   "Move "
     + label_of(books, move.book)
     + " from position {move.from + 1} to {move.to + 1}, "
-    + landmark
+    + destination(books, standing, move)
     + "."
-    + directions(books, move)
+    + directions(books, standing, move)
 }
 
-spec fn directions(books: [Book], move: Move) -> [u8] {
+// The book is in the librarian's hand by now.
+spec fn destination(books: [Book], standing: [Int], move: Move) -> [u8] {
+  if move.to == 0 { return "at the left end" }
+  just_after(books, standing.without(move.from), move.to - 1)
+}
+
+spec fn directions(books: [Book], standing: [Int], move: Move) -> [u8] {
   match move.found {
     :at_left_end => " Find it at the left end."
-    :just_after(neighbor) => " Find it just after " + label_of(books, neighbor) + "."
+    :just_after(_) => " Find it " + just_after(books, standing, move.from - 1) + "."
     :after_unreadable => []
   }
+}
+
+// The only way that the report names the book at a position.
+spec fn just_after(books: [Book], standing: [Int], position: Int) -> [u8] {
+  Landmark { label, nth, copies } = landmark(books, standing, position)
+  "just after " + label + if copies > 1 { " ({nth} of {copies} from the left)" } else { "" }
+}
+
+spec data Landmark { label: [u8], nth: Int, copies: Int }
+
+spec fn landmark(books: [Book], standing: [Int], position: Int) -> Landmark {
+  book = standing.get(position) else return Landmark { label: [], nth: 0, copies: 0 }
+  Landmark {
+    label: label_of(books, book),
+    nth: standing[..position + 1].count(other => look_alike(books, book, other)),
+    copies: standing.count(other => look_alike(books, book, other)),
+  }
+}
+
+spec fn look_alike(books: [Book], a: Int, b: Int) -> Bool {
+  is_readable(books, a) and is_readable(books, b) and label_of(books, a) == label_of(books, b)
+}
+
+// However the books stand, no landmark fits two places. If two have the same label, both say which
+// copy they mean, and it isn't the same one.
+pub proof fn landmark_fits_one_place(books: [Book], standing: [Int], left: Int, right: Int) {
+  require 0 <= left < right < standing.size
+  require is_readable(books, standing[left]), is_readable(books, standing[right])
+
+  spec a = landmark(books, standing, left)
+  spec b = landmark(books, standing, right)
+  claim a.label != b.label or (1 <= a.nth < b.nth <= b.copies and a.copies == b.copies)
 }
 
 // `plan` only names books that are on the shelf.

@@ -17,6 +17,32 @@ fn number_after(line: Str, words: Str) -> Int {
   rest[..rest.skip(0, ascii_set("0123456789"))].to_int() else panic("no number in {line}")
 }
 
+// Checks that `words`, such as "just after QA9 (2 of 3 from the left)", fit just one place among
+// `books`, and returns how many of those are to its left.
+fn only_place(books: [Line], words: Str) -> Int {
+  if words == "at the left end" { return 0 }
+  (landmark, which) = words.cut_text(" (")
+  var places = List<Int>()
+  for at, book in books {
+    if landmark == "just after {book.printed}" { places.push(at + 1) }
+  }
+
+  if which is none {
+    expect places.size == 1
+    return places[0]
+  }
+
+  nth = number_after(words, " (")
+  expect places.size > 1 and which == "{nth} of {places.size} from the left)"
+  places[nth - 1]
+}
+
+// Returns the rest of a sentence that has to begin with `start`.
+fn rest_of(sentence: Str, start: Str) -> Text {
+  expect sentence.starts_with(start) and sentence.ends_with(".")
+  sentence[start.size..sentence.size - 1]
+}
+
 test "a librarian who has only the report finds each book, and sorts the shelf" (
   lines: List<Line>,
 ) {
@@ -37,35 +63,28 @@ test "a librarian who has only the report finds each book, and sorts the shelf" 
   moves = printed[unreadable..printed.size - 1]
   for turn, move in moves {
     (from, to) = (number_after(move, "from position "), number_after(move, " to "))
-    where_to_look = if from == 1 {
-      " Find it at the left end."
-    } else if books[from - 2].rank > 0 {
-      " Find it just after {books[from - 2].printed}."
-    } else {
-      ""
-    }
+    (order, where_to_look) = move.cut_text(" Find it")
+    expect (where_to_look is none) == (from > 1 and books[from - 2].rank == 0)
+    if where_to_look is some(words) { expect only_place(books, rest_of(words, " ")) == from - 1 }
 
     book = books.remove(from - 1)
+    start = "{turn + 1}. Move {book.printed} from position {from} to {to}, "
+    expect only_place(books, rest_of(order, start)) == to - 1
     books.insert(to - 1, book)
     expect book.rank > 0 and (to == 1 or books[to - 2].rank > 0)
-    landmark = if to == 1 { "at the left end" } else { "just after {books[to - 2].printed}" }
-    expect move
-      == "{turn + 1}. Move {book.printed} from position {from} to {to}, {landmark}.{where_to_look}"
   }
 
   // No move takes an unreadable book, so they're still in the order of their lines.
   var found = 0
   for at, book in books {
     if book.rank > 0 { continue }
-    landmark = if at == 0 {
-      ", at the left end"
-    } else if books[at - 1].rank > 0 {
-      ", just after {books[at - 1].printed}"
+    (_, some(ending)) = printed[found].cut_text(". It ends up ") else panic("it doesn't end up")
+    if at > 0 and books[at - 1].rank == 0 {
+      expect ending == "at position {at + 1}."
     } else {
-      ""
+      expect only_place(books, rest_of(ending, "at position {at + 1}, ")) == at
     }
 
-    expect printed[found].ends_with(". It ends up at position {at + 1}{landmark}.")
     found += 1
   }
 

@@ -27,6 +27,8 @@ None.
 15. One `stet add` gives another project all that README.md offers of the library, and it needs no
     grants. The command uses that same code.
 16. Once I've made all the moves, each unreadable book is just where the report says that it ends up.
+17. Each `just after` in the report fits exactly one place on the shelf as it then stands, and that's
+    the right place, without my counting positions.
 
 ## Other rules
 - A missing part goes first, so the order is `QA76 c.2`, `QA76 v.2`, `QA76 2004`, `QA76 .B35`.

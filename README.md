@@ -16,8 +16,8 @@ They may be mixed in one scan, and line numbers count them all.
     6 books, 1 unreadable, 2 moves.
 
 Make the moves in order. Positions count from 1, on the shelf as it stands at that move, and the
-second one is where the book ends up. They tell identical copies apart. Leave unreadable books on the
-shelf until you've finished, since positions count them too.
+second one is where the book ends up. Leave unreadable books on the shelf until you've finished, since
+positions count them too.
 
 Each move ends by saying where to find its book, once the earlier moves are made: just after the book
 on its left, or at the left end. An unreadable book is never a landmark, so if that's what is on its
@@ -26,6 +26,11 @@ left, the sentence is left off, and you have only the position.
 An unreadable book's line gives its position in the scan, and then where it ends up once all the moves
 are made: its position then, and that it's at the left end or just after the book on its left. If that
 book is unreadable too, you have only the position.
+
+If several books are printed with the label that follows `just after`, it says which one it means, as
+in `just after QA1 (2 of 3 from the left)`. Count along the whole shelf as it then stands. The book
+that you're moving counts when you go to find it, but not once it's in your hand. Only the printed
+label matters, so `QA76` and `QA076` are always counted apart, as are `QA76 c.1` and `QA76 c.2`.
 
 With `--ignore-copy-numbers`, labels that differ only in their copy numbers, or in having one, are
 copies, and may stand in any order. Labels are still printed as they were scanned, and the same ones
@@ -157,10 +162,6 @@ three cutters.
 - When its turn comes, each book is just where its move says to find it. The book on its left goes
   unnamed only if that one's label is unreadable.
 - No move takes a book with an unreadable label, or names one as the book to find it or land it after.
-
-These rules are about particular books, but the report names a book by its label, which its copies
-share. So `just after QA9` may fit several places on the shelf, and then only the move's positions say
-which is meant.
 
 `shelf.plan_ignoring_copy_numbers` is proved to return the moves that `shelf.plan` does for the same
 labels without their copy numbers. So the same rules hold for it, with labels that differ only in a

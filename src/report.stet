@@ -3,6 +3,7 @@ part proofs/lines
 
 import shelf { Move }
 import shelf/call_number { CallNumber, Unreadable }
+import ./row { Row }
 
 type Reading = readable(CallNumber) | unreadable(Unreadable)
 
@@ -120,16 +121,15 @@ pub fn Scan.report(self, ignore_copy_numbers: Bool = false) -> Text {
     shelf.plan(labels)
   }
 
-  var standing = List.filled_by(@books.size, book => book), steps = ""
+  var row = Row.of(@spines()), steps = ""
   for turn, move in moves {
-    invariant standing == shelf.after_moves(@books.size, moves[..turn])
     invariant steps == instructions(@books, moves[..turn])
 
-    steps.add("{turn + 1}. {@describe(move)}\n")
-    move.make(edit standing)
+    steps.add("{turn + 1}. {@describe(move, row)}\n")
+    row.follow(move)
   }
 
-  var report = @list_unreadable(standing) + steps
+  var report = @list_unreadable(row) + steps
   report.add("{@books.size.with_noun("book", "books")}, ")
   report.add("{@unreadable_count().with_commas()} unreadable, ")
   report.add("{moves.size.with_noun("move", "moves")}.\n")
@@ -140,50 +140,74 @@ fn Book.call_number(self) -> CallNumber? {
   if @reading is :readable(number) { number } else { none }
 }
 
-fn Scan.list_unreadable(self, finished: [Int]) -> Text {
-  proved require is_permutation(finished, range_list(0, @books.size))
-  proved require finished.all_distinct(book => book)
+// A book's spine is the index of the first one that looks like it. An unreadable book is never a
+// landmark, so it keeps its own index, by which it can be found after the moves.
+fn Scan.spines(self) -> List<Int> {
+  var first = Map<Str, Int>(), spines = List<Int>()
+  for at, book in @books {
+    spines.push(if book.reading is :readable(_) { first.get_or_insert(book.label, at) } else { at })
+  }
 
-  claim result == complaints(@books, finished, @books.size)
+  spines
+}
 
-  var positions = List.filled(finished.size, 0)
-  for position, book in finished { positions[book] = position }
+fn Scan.list_unreadable(self, finished: Row) -> Text {
+  nths = finished.every_nth()
+  var positions = List.filled(@books.size, 0)
+  for position, spine in finished.spines { positions[spine] = position }
 
   var lines = ""
   for at, book in @books {
-    invariant lines == complaints(@books, finished, at)
-
     :unreadable(reason) = book.reading else continue
     lines.add("Can't read \"{book.label}\" at position {at + 1} (line {book.line_number}): ")
-    lines.add("{reason.message}. {@describe_ending(finished, positions[at])}\n")
+    lines.add("{reason.message}. {@describe_ending(finished, nths, positions[at])}\n")
   }
 
   lines
 }
 
-fn Scan.describe_ending(self, finished: [Int], position: Int) -> Text {
-  claim result == ending(@books, finished, position)
-
+fn Scan.describe_ending(self, finished: Row, nths: [Int], position: Int) -> Text {
   if position == 0 { return "It ends up at position 1, at the left end." }
-  neighbor = @books[finished[position - 1]]
+  neighbor = @books[finished.spines[position - 1]]
   if neighbor.reading is :unreadable(_) { return "It ends up at position {position + 1}." }
-  "It ends up at position {position + 1}, just after {neighbor.label}."
+  place = place_after(neighbor.label, nths[position - 1], finished.copies(position - 1))
+  "It ends up at position {position + 1}, {place}."
 }
 
-fn Scan.describe(self, move: Move) -> Text {
-  landmark = match move.after {
-    some(neighbor) => "just after {@books[neighbor].label}"
-    none => "at the left end"
-  }
+// `row` is the shelf as it stands before the move.
+fn Scan.describe(self, move: Move, row: Row) -> Text {
+  "Move {@books[move.book].label} from position {move.from + 1} to {move.to + 1}, "
+    + "{@where_to_put(move, row)}.{@where_to_look(move, row)}"
+}
 
-  where_to_look = match move.found {
+fn Scan.where_to_put(self, move: Move, row: Row) -> Text {
+  neighbor = move.after else return "at the left end"
+
+  // The row still has the book that will be in the librarian's hand, and that one isn't counted.
+  goes_right = move.to > move.from
+  position = if goes_right { move.to } else { move.to - 1 }
+  is_copy = row.spines[move.from] == row.spines[position]
+  nth = row.nth(position) - Int(is_copy and goes_right)
+  place_after(@books[neighbor].label, nth, row.copies(position) - Int(is_copy))
+}
+
+fn Scan.where_to_look(self, move: Move, row: Row) -> Text {
+  match move.found {
     :at_left_end => " Find it at the left end."
-    :just_after(neighbor) => " Find it just after {@books[neighbor].label}."
+    :just_after(neighbor) => {
+      position = move.from - 1
+      " Find it {place_after(@books[neighbor].label, row.nth(position), row.copies(position))}."
+    }
     :after_unreadable => ""
   }
+}
 
-  "Move {@books[move.book].label} from position {move.from + 1} to {move.to + 1}, {landmark}."
-    + where_to_look
+fn place_after(label: Str, nth: Int, copies: Int) -> Text {
+  if copies > 1 {
+    "just after {label} ({nth} of {copies} from the left)"
+  } else {
+    "just after {label}"
+  }
 }
 
 // The rest of this file says what the report has to be, without the code above.

@@ -124,6 +124,11 @@ guessed = [label for line, label in enumerate(unreadable, 1) if line not in repo
 assert (code, guessed) == (1, []), (code, guessed[:10])
 assert run(unreadable, "--ignore-copy-numbers") == (code, report)
 
+# None is printed like a readable label, so the report needn't count them among a landmark's copies.
+quoted = re.findall(r'^Can\'t read "(.*)" at position ', report, re.MULTILINE)
+lookalikes = [label for label in quoted if value_of(label)]
+assert (len(quoted), lookalikes) == (len(unreadable), []), lookalikes[:10]
+
 # A stray CR cuts a label into lines, and each is judged by itself.
 cut = [label for label in scanned if "\r" in label]
 pieces = [piece for label in cut for piece in label.split("\r")]

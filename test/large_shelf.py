@@ -7,12 +7,11 @@ import os
 import random
 import re
 import subprocess
+from collections import Counter
 from fractions import Fraction
 
 BOOK_COUNT = 50_000
-MOVE = re.compile(
-    r"\d+\. Move (.+) from position (\d+) to (\d+), (?:just after (.+?)|at the left end)\.( Find it .+)?"
-)
+MOVE = re.compile(r"\d+\. Move (.+) from position (\d+) to (\d+), (.+?)\.( Find it .+)?")
 
 rng = random.Random(1)
 
@@ -56,25 +55,44 @@ def most_that_can_stay(values):
     return len(ends)
 
 
-def where_to_look(shelf, at):
-    if at == 0:
-        return " Find it at the left end."
-    label, value = shelf[at - 1]
-    return None if value is None else f" Find it just after {label}."
+class Shelf:
+    """The books from left to right. `codes` has a character for each label, which is quick to count."""
+
+    def __init__(self, books):
+        self.books = list(books)
+        self.totals = Counter(label for label, _ in books)
+        self.code = {label: chr(at) for at, label in enumerate(self.totals)}
+        self.codes = "".join(self.code[label] for label, _ in books)
+
+    def take(self, at):
+        book = self.books.pop(at)
+        self.totals[book[0]] -= 1
+        self.codes = self.codes[:at] + self.codes[at + 1 :]
+        return book
+
+    def put(self, at, book):
+        self.books.insert(at, book)
+        self.totals[book[0]] += 1
+        self.codes = self.codes[:at] + self.code[book[0]] + self.codes[at:]
+
+    def place(self, at):
+        """Returns the words for a position, or None if the book on its left is unreadable."""
+        if at == 0:
+            return "at the left end"
+        label, value = self.books[at - 1]
+        if value is None:
+            return None
+        if self.totals[label] == 1:
+            return f"just after {label}"
+        nth = self.codes.count(self.code[label], 0, at)
+        return f"just after {label} ({nth} of {self.totals[label]} from the left)"
 
 
-def where_it_ends_up(shelf, at):
-    if at == 0:
-        return " It ends up at position 1, at the left end."
-    label, value = shelf[at - 1]
-    return f" It ends up at position {at + 1}" + ("." if value is None else f", just after {label}.")
-
-
-def follow_moves(shelf, *options):
+def follow_moves(books, *options):
     """Returns a digest of the moves' positions, in their order."""
-    values = [value for _, value in shelf if value is not None]
-    unreadable = [at + 1 for at, (_, value) in enumerate(shelf) if value is None]
-    scan = "".join(label + "\n" for label, _ in shelf)
+    values = [value for _, value in books if value is not None]
+    unreadable = [at + 1 for at, (_, value) in enumerate(books) if value is None]
+    scan = "".join(label + "\n" for label, _ in books)
     run = subprocess.run([os.environ["PROGRAM"], *options], input=scan, capture_output=True, text=True)
     assert (run.returncode, run.stderr) == (1, ""), (run.returncode, run.stderr)
 
@@ -83,20 +101,23 @@ def follow_moves(shelf, *options):
         assert line.startswith(f"Can't read \"QA7? .B3\" at position {position} "), line
 
     moves, digest = lines[len(unreadable) :], hashlib.sha256()
+    shelf = Shelf(books)
     for line in moves:
-        label, source, target, neighbor, directions = MOVE.fullmatch(line).groups()
-        assert directions == where_to_look(shelf, int(source) - 1), line
-        book, at = shelf.pop(int(source) - 1), int(target) - 1
+        label, source, target, destination, directions = MOVE.fullmatch(line).groups()
+        found = shelf.place(int(source) - 1)
+        assert directions == (found and f" Find it {found}."), line
+        book, at = shelf.take(int(source) - 1), int(target) - 1
         assert book[0] == label and book[1] is not None, line
-        assert neighbor == (shelf[at - 1][0] if at > 0 else None), line
-        shelf.insert(at, book)
+        assert destination == shelf.place(at), line
+        shelf.put(at, book)
         digest.update(f"{source} {target}\n".encode())
 
-    endings = [where_it_ends_up(shelf, at) for at, (_, value) in enumerate(shelf) if value is None]
-    for ending, line in zip(endings, lines):
-        assert line.endswith(ending), line
+    endings = [at for at, (_, value) in enumerate(shelf.books) if value is None]
+    for at, line in zip(endings, lines):
+        place = shelf.place(at)
+        assert line.endswith(f". It ends up at position {at + 1}" + (f", {place}." if place else ".")), line
 
-    assert [value for _, value in shelf if value is not None] == sorted(values)
+    assert [value for _, value in shelf.books if value is not None] == sorted(values)
     assert len(moves) == len(values) - most_that_can_stay(values)
     assert summary == f"{BOOK_COUNT:,} books, {len(unreadable):,} unreadable, {len(moves):,} moves.", summary
     return digest.hexdigest()[:16]
@@ -105,9 +126,14 @@ def follow_moves(shelf, *options):
 # Many plans are equally short. The digests are of those that were given before a move said where to
 # find its book, which mustn't change them.
 books = [new_book() for _ in range(BOOK_COUNT)]
-digest = follow_moves(list(books))
+digest = follow_moves(books)
 assert digest == "f3c3e4d32cdccaec", digest
 
 # A copy number is the last thing that a label sorts by.
 digest = follow_moves([(label, value and value[:-1]) for label, value in books], "--ignore-copy-numbers")
 assert digest == "46d6fae432003a63", digest
+
+# Thousands of copies of each label, and thousands of unreadable books. QA76 and QA076 sort alike.
+few = [("QA9", 9), ("QA76", 76), ("QA076", 76), ("QA100", 100), ("QA7? .B3", None)]
+digest = follow_moves(rng.choices(few, k=BOOK_COUNT))
+assert digest == "11c684e09dd3f15c", digest

@@ -228,6 +228,10 @@ fn moves_around(labels: [CallNumber?], order: [Int], stays: [Bool]) -> List<Move
   var books = List.filled_by(labels.size, book => book)
   var moves = List<Move>()
   prove every book in 0..labels.size { place(books, book) == book }
+
+  // Each search starts from the last move, since copies are taken from left to right, and all the
+  // books are put back from left to right.
+  var from = 0, to = 0
   for rank, book in order {
     invariant moves.size == rank - stays[..rank].count_of(true)
     invariant books == after_moves(labels.size, moves)
@@ -236,9 +240,9 @@ fn moves_around(labels: [CallNumber?], order: [Int], stays: [Bool]) -> List<Move
     if stays[rank] { continue }
 
     spec before = books
-    from = position_of(books, book)
+    from = position_of(books, book, start: from)
     after = order.get(rank - 1)
-    gap = if after is some(neighbor) { position_of(books, neighbor) + 1 } else { 0 }
+    gap = if after is some(neighbor) { position_of(books, neighbor, start: to) + 1 } else { 0 }
     to = if gap > from { gap - 1 } else { gap }  // Taking the book out shifts those on its right.
     move = Move { book, from, to, after, found: whereabouts(labels, books, from) }
     move.make(edit books)
@@ -255,6 +259,12 @@ fn whereabouts(labels: [CallNumber?], books: [Int], position: Int) -> Whereabout
   if labels[neighbor] is none { :after_unreadable } else { :just_after(neighbor) }
 }
 
-fn position_of(books: [Int], book: Int) -> Int {
-  books.find(book) else panic("every book is on the shelf")
+// Looks from `start` to the right end, and then through the rest.
+fn position_of(books: [Int], book: Int, start: Int) -> Int {
+  proved require 0 <= start <= books.size, books.has(book), books.all_distinct(other => other)
+
+  claim result == place(books, book)
+
+  if books[start..].find(book) is some(offset) { return start + offset }
+  books[..start].find(book) else panic("every book is on the shelf")
 }

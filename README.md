@@ -176,6 +176,9 @@ copy number counted as copies, and no book is moved because of a copy number.
   planned move in turn, then the totals, and nothing else.
 - Once all the moves are made, each unreadable book is at the position where its line says that it ends
   up, and just after any book that the line names.
+- Each `just after` gives the label of the book on the left of the right place, as the shelf then stands.
+  If several readable books there are printed with that label, and only then, it says how many, and
+  which one this is. No other place has the same label and count.
 - The moves ignore copy numbers if the option is set, and only then. It changes the rest of the report
   only by changing the moves.
 - A printed label has only visible ASCII, spaces and the mark U+FFFD. So it can't break its line, or
@@ -195,10 +198,11 @@ These are only tested:
 - Which reason is given for an unreadable label.
 - That a printed label is the scanned one, with its spacing tidied and its odd characters marked, and
   that `parse` reads a printed `CallNumber` back.
-- That the report's words can be followed. A test follows them on generated scans, and a script on a
-  shelf of 50,000 books.
-- That adding the `Find it` sentence changed no move. The script with 50,000 books checks their order
-  and positions.
+- That the report's words can be followed. A test follows them on generated scans, and a script on
+  shelves of 50,000 books.
+- That an unreadable label is never printed just like a readable one, so it can't be taken for a copy.
+- That the moves are the same from one version to the next. The script with 50,000 books checks their
+  order and positions.
 - That changing a scan's line endings changes none of its books, even beside invalid bytes.
 - That the right file is read, from its first line.
 - That `--ignore-copy-numbers` on the command line sets the option.

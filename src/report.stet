@@ -1,5 +1,5 @@
 // Reads the lines of a scan, and words the moves for a librarian, who counts from 1.
-part proofs/lines
+part proofs/lines, proofs/spines
 
 import shelf { Move }
 import shelf/call_number { CallNumber, Unreadable }
@@ -123,13 +123,15 @@ pub fn Scan.report(self, ignore_copy_numbers: Bool = false) -> Text {
 
   var row = Row.of(@spines()), steps = ""
   for turn, move in moves {
+    invariant shows(@books, shelf.after_moves(@books.size, moves[..turn]), row.spines)
     invariant steps == instructions(@books, moves[..turn])
 
-    steps.add("{turn + 1}. {@describe(move, row)}\n")
+    step = @describe(move, row, proof_only(shelf.after_moves(@books.size, moves[..turn])))
+    steps.add("{turn + 1}. {step}\n")
     row.follow(move)
   }
 
-  var report = @list_unreadable(row) + steps
+  var report = @list_unreadable(row, proof_only(finished)) + steps
   report.add("{@books.size.with_noun("book", "books")}, ")
   report.add("{@unreadable_count().with_commas()} unreadable, ")
   report.add("{moves.size.with_noun("move", "moves")}.\n")
@@ -143,44 +145,84 @@ fn Book.call_number(self) -> CallNumber? {
 // A book's spine is the index of the first one that looks like it. An unreadable book is never a
 // landmark, so it keeps its own index, by which it can be found after the moves.
 fn Scan.spines(self) -> List<Int> {
+  claim result.size == @books.size
+  claim every book in 0..@books.size { result[book] == spine_of(@books, book) }
+
   var first = Map<Str, Int>(), spines = List<Int>()
   for at, book in @books {
+    invariant spines.size == at and every done in 0..at { spines[done] == spine_of(@books, done) }
+    invariant every label, spine in first { first_with(@books, label) == spine }
+    invariant every done in 0..at {
+      if is_readable(@books, done) { first.has(@books[done].label) }
+    }
+
     spines.push(if book.reading is :readable(_) { first.get_or_insert(book.label, at) } else { at })
   }
 
   spines
 }
 
-fn Scan.list_unreadable(self, finished: Row) -> Text {
-  nths = finished.every_nth()
-  var positions = List.filled(@books.size, 0)
-  for position, spine in finished.spines { positions[spine] = position }
+fn Scan.list_unreadable(self, row: Row, finished: ProofOnly<List<Int>>) -> Text {
+  proved require shows(@books, finished, row.spines), finished.size == @books.size
+  proved require finished.all_distinct(book => book)
+  proved require every book in 0..@books.size { finished.has(book) }
 
+  claim result == complaints(@books, finished, @books.size)
+
+  nths = row.every_nth()
+  positions = row.positions()
   var lines = ""
   for at, book in @books {
+    invariant lines == complaints(@books, finished, at)
+
     :unreadable(reason) = book.reading else continue
+    spec position = finished.find(at) else -1
+    prove row.spines[position] == at
+    proof spines_match(@books, at, finished[positions[at]])
+    prove positions[at] == position
     lines.add("Can't read \"{book.label}\" at position {at + 1} (line {book.line_number}): ")
-    lines.add("{reason.message}. {@describe_ending(finished, nths, positions[at])}\n")
+    lines.add("{reason.message}. {@describe_ending(positions[at], row, nths, finished)}\n")
   }
 
   lines
 }
 
-fn Scan.describe_ending(self, finished: Row, nths: [Int], position: Int) -> Text {
+fn Scan.describe_ending(
+  self,
+  position: Int,
+  row: Row,
+  nths: [Int],
+  finished: ProofOnly<List<Int>>,
+) -> Text {
+  proved require shows(@books, finished, row.spines), 0 <= position < finished.size
+  proved require nths.size == finished.size
+  proved require every at, nth in nths { nth == row.spines[..at + 1].count_of(row.spines[at]) }
+
+  claim result == ending(@books, finished, position)
+
   if position == 0 { return "It ends up at position 1, at the left end." }
-  neighbor = @books[finished.spines[position - 1]]
+  neighbor = @books[row.spines[position - 1]]
   if neighbor.reading is :unreadable(_) { return "It ends up at position {position + 1}." }
-  place = place_after(neighbor.label, nths[position - 1], finished.copies(position - 1))
+  proof landmark_by_spines(@books, finished, row.spines, position - 1)
+  place = place_after(neighbor.label, nths[position - 1], row.copies(position - 1))
   "It ends up at position {position + 1}, {place}."
 }
 
 // `row` is the shelf as it stands before the move.
-fn Scan.describe(self, move: Move, row: Row) -> Text {
+fn Scan.describe(self, move: Move, row: Row, standing: ProofOnly<List<Int>>) -> Text {
+  proved require shows(@books, standing, row.spines), is_next(@books, standing, move)
+
+  claim result == instruction(@books, standing, move)
+
   "Move {@books[move.book].label} from position {move.from + 1} to {move.to + 1}, "
-    + "{@where_to_put(move, row)}.{@where_to_look(move, row)}"
+    + "{@where_to_put(move, row, standing)}.{@where_to_look(move, row, standing)}"
 }
 
-fn Scan.where_to_put(self, move: Move, row: Row) -> Text {
+fn Scan.where_to_put(self, move: Move, row: Row, standing: ProofOnly<List<Int>>) -> Text {
+  proved require shows(@books, standing, row.spines), is_next(@books, standing, move)
+
+  claim result == destination(@books, standing, move)
+
   neighbor = move.after else return "at the left end"
 
   // The row still has the book that will be in the librarian's hand, and that one isn't counted.
@@ -188,14 +230,26 @@ fn Scan.where_to_put(self, move: Move, row: Row) -> Text {
   position = if goes_right { move.to } else { move.to - 1 }
   is_copy = row.spines[move.from] == row.spines[position]
   nth = row.nth(position) - Int(is_copy and goes_right)
+  proof landmark_by_spines(
+    @books,
+    standing.without(move.from),
+    row.spines.without(move.from),
+    move.to - 1,
+  )
+  proof counts_after_taking(row.spines, move.from, position)
   place_after(@books[neighbor].label, nth, row.copies(position) - Int(is_copy))
 }
 
-fn Scan.where_to_look(self, move: Move, row: Row) -> Text {
+fn Scan.where_to_look(self, move: Move, row: Row, standing: ProofOnly<List<Int>>) -> Text {
+  proved require shows(@books, standing, row.spines), is_next(@books, standing, move)
+
+  claim result == directions(@books, standing, move)
+
   match move.found {
     :at_left_end => " Find it at the left end."
     :just_after(neighbor) => {
       position = move.from - 1
+      proof landmark_by_spines(@books, standing, row.spines, position)
       " Find it {place_after(@books[neighbor].label, row.nth(position), row.copies(position))}."
     }
     :after_unreadable => ""
@@ -261,6 +315,7 @@ spec fn instruction(books: [Book], standing: [Int], move: Move) -> [u8] {
 
 // The book is in the librarian's hand by now.
 spec fn destination(books: [Book], standing: [Int], move: Move) -> [u8] {
+  if not (0 <= move.from < standing.size) { return [] }  // `plan` has no such move.
   if move.to == 0 { return "at the left end" }
   just_after(books, standing.without(move.from), move.to - 1)
 }

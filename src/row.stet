@@ -35,6 +35,21 @@ pub fn Row.follow(edit self, move: Move) {
   move.make(edit @spines)
 }
 
+// Gives a position for each spine that's in the row.
+pub fn Row.positions(self) -> List<Int> {
+  claim result.size == @spines.size
+  claim every spine in @spines { @spines.get(result[spine]) == spine }
+
+  var positions = List.filled(@spines.size, 0)
+  for position, spine in @spines {
+    invariant every done in 0..position { @spines.get(positions[@spines[done]]) == @spines[done] }
+
+    positions[spine] = position
+  }
+
+  positions
+}
+
 // How many books look like the one at `position`, counting itself.
 pub fn Row.copies(self, position: Int) -> Int {
   require 0 <= position < @spines.size

@@ -162,6 +162,7 @@ fn Scan.spines(self) -> List<Int> {
   spines
 }
 
+// `row` is the shelf once all the moves are made, and `finished` says which book is which in it.
 fn Scan.list_unreadable(self, row: Row, finished: ProofOnly<List<Int>>) -> Text {
   proved require shows(@books, finished, row.spines), finished.size == @books.size
   proved require finished.all_distinct(book => book)
@@ -176,10 +177,7 @@ fn Scan.list_unreadable(self, row: Row, finished: ProofOnly<List<Int>>) -> Text 
     invariant lines == complaints(@books, finished, at)
 
     :unreadable(reason) = book.reading else continue
-    spec position = finished.find(at) else -1
-    prove row.spines[position] == at
-    proof spines_match(@books, at, finished[positions[at]])
-    prove positions[at] == position
+    prove positions[at] == (finished.find(at) else -1)
     lines.add("Can't read \"{book.label}\" at position {at + 1} (line {book.line_number}): ")
     lines.add("{reason.message}. {@describe_ending(positions[at], row, nths, finished)}\n")
   }
@@ -208,7 +206,7 @@ fn Scan.describe_ending(
   "It ends up at position {position + 1}, {place}."
 }
 
-// `row` is the shelf as it stands before the move.
+// `row` is the shelf before the move, and `standing` says which book is which in it.
 fn Scan.describe(self, move: Move, row: Row, standing: ProofOnly<List<Int>>) -> Text {
   proved require shows(@books, standing, row.spines), is_next(@books, standing, move)
 

@@ -17,11 +17,7 @@ pub fn Row.of(take spines: List<Int>) -> Row {
   claim result.spines == old spines
 
   var totals = List.filled(spines.size, 0)
-  for at, spine in spines {
-    invariant every other in 0..totals.size { totals[other] == spines[..at].count_of(other) }
-
-    totals[spine] += 1
-  }
+  for spine in spines { totals[spine] += 1 }
 
   Row { spines, totals }
 }
@@ -41,11 +37,7 @@ pub fn Row.positions(self) -> List<Int> {
   claim every spine in @spines { @spines.get(result[spine]) == spine }
 
   var positions = List.filled(@spines.size, 0)
-  for position, spine in @spines {
-    invariant every done in 0..position { @spines.get(positions[@spines[done]]) == @spines[done] }
-
-    positions[spine] = position
-  }
+  for position, spine in @spines { positions[spine] = position }
 
   positions
 }

@@ -20,8 +20,8 @@ proof fn lines_drop_byte_order_mark(text: Str) { claim text.lines() == past_mark
 proof fn lf_keeps_byte_order_mark(text: [u8]) {
   claim past_mark(with_lf(text)) == with_lf(past_mark(text))
 
-  if text.size > 0 { with_lf_by_first(text) }  // There's a step for each byte of the mark.
-  if text.size > 1 { with_lf_by_first(text[1..]) }
+  if text.size > 0 { with_lf_by_first(text) }       // There's a step for each byte of the mark.
+  if text.size > 1 { with_lf_by_first(text[1..]) }  // This is its second.
   if text.size > 2 { with_lf_by_first(text[2..]) }
 }
 

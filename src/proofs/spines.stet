@@ -29,20 +29,13 @@ spec fn is_next(books: [Book], standing: [Int], move: Move) -> Bool {
       or (is_readable(books, neighbor) and standing.get(move.from - 1) == neighbor))
 }
 
-proof fn spines_match(books: [Book], a: Int, b: Int) {
-  claim (spine_of(books, a) == spine_of(books, b)) == (a == b or look_alike(books, a, b))
-}
-
 proof fn counts_agree(books: [Book], standing: [Int], spines: [Int], book: Int, end: Int) {
   require shows(books, standing, spines), is_readable(books, book), 0 <= end <= standing.size
   claim spines[..end].count_of(spine_of(books, book))
     == standing[..end].count(other => look_alike(books, book, other))
   decreases end
 
-  if end > 0 {
-    counts_agree(books, standing, spines, book, end - 1)
-    spines_match(books, book, standing[end - 1])
-  }
+  if end > 0 { counts_agree(books, standing, spines, book, end - 1) }
 }
 
 proof fn landmark_by_spines(books: [Book], standing: [Int], spines: [Int], position: Int) {
@@ -54,8 +47,8 @@ proof fn landmark_by_spines(books: [Book], standing: [Int], spines: [Int], posit
   claim named.nth == spines[..position + 1].count_of(spines[position])
   claim named.copies == spines.count_of(spines[position])
 
-  counts_agree(books, standing, spines, standing[position], position + 1)
-  counts_agree(books, standing, spines, standing[position], standing.size)
+  counts_agree(books, standing, spines, standing[position], position + 1)   // For `nth`.
+  counts_agree(books, standing, spines, standing[position], standing.size)  // For `copies`.
 }
 
 // How the counts for the book at `position` change when the one at `from` is taken out.
@@ -70,11 +63,5 @@ proof fn counts_after_taking(spines: [Int], from: Int, position: Int) {
       == spines[..position + 1].count_of(spine) - Int(spines[from] == spine)
   } else {
     others[..position + 1].count_of(spine) == spines[..position + 1].count_of(spine)
-  }
-
-  if from < position {
-    prove others[..position] == spines[..position + 1].without(from)
-  } else {
-    prove others[..position + 1] == spines[..position + 1]
   }
 }

@@ -39,6 +39,7 @@ None.
 - Moves come in the order of their labels, so the book to land after is always in place already.
 - A move ends with `Find it just after LABEL.`, naming the book on its left once the earlier moves are
   made, or with `Find it at the left end.` It has neither if the book on its left is unreadable.
+- The three totals have thousands commas. Positions, line and move numbers and counts of copies don't.
 - A line is blank if it has only white space of any kind, such as a no-break space or a form feed.
   It isn't a book, and takes no position.
 - A label is printed as it was scanned, but with single spaces, and with U+FFFD in place of invalid

@@ -124,7 +124,8 @@ smudge: it doesn't start with capital letters
 ```
 
 `move.found` says where the book stands before its move: `:at_left_end`, `:just_after(book)`, where
-`book` is an index in `labels`, or `:after_unreadable`.
+`book` is an index in `labels`, or `:after_unreadable`. `move.make(edit books)` makes the move in a
+list that has an Int for each book.
 
 `shelf.plan_ignoring_copy_numbers(labels)` plans as `--ignore-copy-numbers` does, and
 `number.without_copy_number()` gives the label that it goes by.

@@ -19,7 +19,9 @@ fn main() {
   Console.print("{parse("QA76 .B35") < parse("QA76 .B4")}")
   _ = parse("smudge") catch reason { Console.print(reason.message) }
   for move in shelf.plan(labels_of(["QA100", "QA9", "smudge", "QA76"])) {
-    Console.print("{move.from} to {move.to}, {move.found is :at_left_end}")
+    var books = [0, 1, 2, 3]
+    move.make(edit books)
+    Console.print("{move.from} to {move.to}, {move.found is :at_left_end}, {books}")
   }
 
   copies = labels_of(["QA76 c.2", "QA76 c.1"])
@@ -55,4 +57,4 @@ outputs = [output_of(example) for example in blocks("stet")]
 assert outputs == blocks("text"), outputs
 
 output = output_of(CALLER)
-assert output == "true\nit doesn't start with capital letters\n0 to 3, true\n1 or 0\nQA76\n", output
+assert output == "true\nit doesn't start with capital letters\n0 to 3, true, [1, 2, 3, 0]\n1 or 0\nQA76\n", output

@@ -144,3 +144,8 @@ test "each character of a refused label is shown, as itself if it's visible ASCI
 
   expect quoted_in_report("{scanned}?") == "{expected}?"
 }
+
+test "any bytes get a report, with no panic" (lines: List<List<u8>>) {
+  scan = Scan.of(lines.join("\n"))
+  expect scan.report().count("Can't read \"") >= scan.unreadable_count()
+}

@@ -38,6 +38,12 @@ test "a scan that can't be opened, and --help" {
   expect run_tool("--help").stdout.contains("usage")
 }
 
+test "an unknown option or a second file is refused" {
+  (arguments, problem) = each(("--bogus", "unknown option"), ("one two", "too many arguments"))
+  run = run_tool(arguments)
+  expect run.exit_code == 2 and run.stdout == "" and run.stderr.contains(problem)
+}
+
 test "a reader that goes away ends the tool with 141" {
   scan = "QA76 .B4\nQA76 .B35\nQA100\nQA9\n"
   scenarios.run(main, autostart: false, files: [("scan", scan)], () => {
@@ -77,6 +83,15 @@ test "a line that looks empty isn't a book, and a broken character ends with its
     """
 
   expect run_tool("scan", files: [("scan", scan)]) == CommandResult { exit_code: 1, stdout }
+}
+
+test "a line with only a zero-width space is blank" {
+  report = """
+    1. Move P35 from position 3 to 1, at the left end. Find it just after QA76.
+    3 books, 0 unreadable, 1 move.
+    """
+
+  expect_report("QA9\n\u{200b}\nQA76\nP35\n", report)
 }
 
 // Shelving order
@@ -133,6 +148,15 @@ test "a journal's volumes, issues and supplement are sorted" {
 
 test "four digits after suppl. are its number, and not a year" {
   expect_report("QA76 suppl.2\nQA76 suppl. 1990\nQA76 1990\n", "3 books, 0 unreadable, 0 moves.")
+}
+
+test "a letter for a digit is read as written, if the label is still well formed" {
+  report = """
+    1. Move QA1O0 from position 3 to 1, at the left end. Find it just after QA76.
+    4 books, 0 unreadable, 1 move.
+    """
+
+  expect_report("QA9\nQA76\nQA1O0\nQA200\n", report)
 }
 
 // Copy numbers
@@ -242,6 +266,25 @@ test "the book in my hand isn't counted among the look-alikes" {
     """
 
   expect_report("QA1\nQA5\nQA7\nQA9\nQA1\nQA1\n", report)
+}
+
+test "with one of two look-alikes in my hand, the other needs no count" {
+  report = """
+    1. Move QA5 from position 2 to 6, just after QA4. Find it just after QA1.
+    2. Move QA5 from position 2 to 6, just after QA5. Find it just after QA1.
+    6 books, 0 unreadable, 2 moves.
+    """
+
+  expect_report("QA1\nQA5\nQA5\nQA2\nQA3\nQA4\n", report)
+}
+
+test "labels that tie but print differently are counted apart" {
+  report = """
+    1. Move Z5 from position 1 to 5, just after QA076 (2 of 2 from the left). Find it at the left end.
+    5 books, 0 unreadable, 1 move.
+    """
+
+  expect_report("Z5\nQA76\nQA076\nQA76\nQA076\n", report)
 }
 
 test "look-alikes go by their printed labels, even if copy numbers are ignored" {
@@ -378,6 +421,17 @@ test "malformed marks, work letters and copy numbers are reported" {
   }
 }
 
+test "a number that's missing or too large is reported with its own reason" {
+  report = """
+    Can't read "QA76 v." at position 1 (line 1): the volume mark has no number. It ends up at position 1, at the left end.
+    Can't read "QA76 c." at position 2 (line 2): the copy number is missing. It ends up at position 2.
+    Can't read "QA76 v.9223372036854775808" at position 3 (line 3): a number is too large. It ends up at position 3.
+    3 books, 3 unreadable, 0 moves.
+    """
+
+  expect_report("QA76 v.\nQA76 c.\nQA76 v.9223372036854775808\n", report, exit_code: 1)
+}
+
 test "invalid bytes and control characters are unreadable, and aren't printed" {
   scan = concat(["A1", [u8(0xff)], "\nA2\u{1b}[2J\n"])
   stdout = """
@@ -411,4 +465,13 @@ test "the totals have a comma in a count of unreadable books too" {
     "Can't read \"???\" at position 1201 (line 1201): it doesn't start with capital letters. It ends up at position 1201.",
     "1,201 books, 1,200 unreadable, 0 moves.",
   ]
+}
+
+test "only the totals have commas" {
+  report = """
+    1. Move Z5 from position 1201 to 1203, just after QA2. Find it just after QA1 (1200 of 1201 from the left).
+    1,203 books, 0 unreadable, 1 move.
+    """
+
+  expect_report("QA1\n".repeat(1200) + "Z5\nQA1\nQA2\n", report)
 }

@@ -33,6 +33,7 @@ expect_text out "Can't read \"QA76 .B\" at position 1"
 if [ -w /dev/full ]; then
   expect_exit 3 sh -c '"$PROGRAM" in > /dev/full'
   expect_text err 'the output is incomplete'
+  expect_exit 101 sh -c '"$PROGRAM" --help > /dev/full'
 fi
 
 expect_exit 2 "$PROGRAM" missing

@@ -6,7 +6,8 @@ must not panic
 import cli
 import io
 import system
-import ./report { Scan }
+import ./report
+import ./scan { Scan }
 
 // Prints the fewest moves that put a shelf in order. The scan has one call number on each line,
 // from left to right. Positions count from 1, on the shelf as it stands at each move.
@@ -26,7 +27,7 @@ fn main() -> u8 {
   claim every cli.read<Options> returned options {
     every io.Reader.read_all(_, _) returned contents {
       result == 3
-        or (io.printed() == Scan.of(contents).report(options.ignore_copy_numbers).bytes
+        or (io.printed() == report.text(Scan.of(contents), options.ignore_copy_numbers).bytes
           and result == if Scan.of(contents).unreadable_count() > 0 { 1 } else { 0 })
     }
   }
@@ -43,7 +44,7 @@ fn main() -> u8 {
 
   options = cli.read<Options>("shelf-order") catch e { return cli.report(e) }
   scan = read_scan(options.file) catch e { return io.report(2, "shelf-order: {e}") }
-  io.with_stdout(add => add(scan.report(options.ignore_copy_numbers))) catch e {
+  io.with_stdout(add => add(report.text(scan, options.ignore_copy_numbers))) catch e {
     return io.report(3, "shelf-order: the output is incomplete: {e}")
   }
 

@@ -1,159 +1,67 @@
-// Reads the lines of a scan, and words the moves for a librarian, who counts from 1.
-part proofs/lines, proofs/spines
+// Words the moves for a librarian, who counts from 1.
+part proofs/spines
 
 import shelf { Move }
-import shelf/call_number { CallNumber, Unreadable }
+import shelf/call_number { CallNumber }
 import ./row { Row }
-
-type Reading = readable(CallNumber) | unreadable(Unreadable)
-
-// `label` is the text that was scanned, made safe to print.
-type Book { line_number: Int, label: Text, reading: Reading }
-
-pub type Scan { books: List<Book> }
-
-// Each line that isn't blank is a book. Invalid bytes become U+FFFD, which no readable label has.
-pub fn Scan.of(contents: [u8]) -> Scan {
-  spec lines = scan_lines(contents)
-
-  // No book is lost, doubled or out of turn, and each has its own line's number, counted from 1.
-  claim result.books.map(book => book.line_number - 1) == filled_lines(lines)
-
-  // Each book's label and reading come from that line.
-  claim every book in result.books {
-    book == Book.of(book.line_number, lines[book.line_number - 1])
-  }
-
-  // `Str.lines` doesn't end a line at a CR alone.
-  text = contents.utf8_lossy().replace("\r\n", "\n").replace("\r", "\n")
-  proof lf_keeps_scan_lines(contents, text)
-
-  var books = List<Book>()
-  for at, line in text.lines() {
-    invariant books.map(book => book.line_number - 1) == filled_lines(lines[..at])
-    invariant every book in books {
-      1 <= book.line_number <= at and book == Book.of(book.line_number, lines[book.line_number - 1])
-    }
-
-    if not line.is_blank() { books.push(Book.of(at + 1, line)) }
-  }
-
-  Scan { books }
-}
-
-// A byte order mark at the start of a scan isn't part of its first line.
-spec fn scan_lines(contents: [u8]) -> [Str] {
-  text = contents.utf8_lossy()
-  lines_of(text.strip_prefix("\u{feff}") else text)
-}
-
-// A line ends at LF, at CR LF, which is one ending, or at any other CR. The last needs no ending.
-spec fn lines_of(text: Str) -> [Str] {
-  decreases text.size
-
-  if text.is_empty() { return [] }
-  end = text.bytes.find_where(c => c is '\n' | '\r') else return [text]
-  ending_size = if text[end..].starts_with("\r\n") { 2 } else { 1 }
-  [text[..end]] + lines_of(text[end + ending_size..])
-}
-
-// The indexes of the lines that aren't blank.
-spec fn filled_lines(lines: [Str]) -> [Int] {
-  last = lines.last() else return []
-  earlier = filled_lines(lines[..lines.size - 1])
-  is_blank = every c in utf8_chars(last) { is_blank_char(c) }
-  if is_blank { earlier } else { earlier + [lines.size - 1] }
-}
-
-fn Book.of(line_number: Int, line: Str) -> Book {
-  claim result.line_number == line_number and result.label == printable(line)
-  claim match result.reading {
-    :readable(number) => call_number.parse(line) returns parsed and parsed == number
-    :unreadable(reason) => call_number.parse(line) fails problem and problem == reason
-  }
-
-  reading = Reading.readable(call_number.parse(line)) catch reason { Reading.unreadable(reason) }
-  Book { line_number, label: printable(line), reading }
-}
-
-// Only the spacing that `parse` forgives is tidied, and whatever isn't visible ASCII becomes
-// U+FFFD, so that a label which it refuses looks wrong.
-fn printable(label: Str) -> Text {
-  // A label can't break its line of the report, or forge another.
-  claim every byte in result.bytes { byte >= ' ' }
-
-  // Nothing in it is invisible, or can pass for a character that labels have.
-  claim every c in result.chars { c is ' '..='~' | '\u{fffd}' }
-
-  words = label.split_in(call_number.blanks).filter(word => not word.is_empty())
-  Text.from_chars(words.join(" ").char_list().map(c => if c is ' '..='~' { c } else { '\u{fffd}' }))
-}
-
-pub fn Scan.unreadable_count(self) -> Int {
-  claim (result == 0) == every book in @books { book.reading is :readable(_) }
-
-  @books.count(book => book.reading is :unreadable(_))
-}
+import ./scan { Book, Scan }
 
 // Lists the unreadable labels first, each with its position before the moves and after them.
-pub fn Scan.report(self, ignore_copy_numbers: Bool = false) -> Text {
+pub fn text(scan: Scan, ignore_copy_numbers: Bool = false) -> Text {
   spec planned = if ignore_copy_numbers {
-    shelf.plan_ignoring_copy_numbers(labels_of(@books))
+    shelf.plan_ignoring_copy_numbers(labels_of(scan.books))
   } else {
-    shelf.plan(labels_of(@books))
+    shelf.plan(labels_of(scan.books))
   }
 
-  spec finished = shelf.after_moves(@books.size, planned)
+  spec finished = shelf.after_moves(scan.books.size, planned)
 
   // It has a line for each unreadable book, one for each planned move, the totals, and no more.
   claim result
-    == complaints(@books, finished, @books.size)
-      + instructions(@books, planned)
-      + totals(@books, planned)
+    == complaints(scan.books, finished, scan.books.size)
+      + instructions(scan.books, planned)
+      + totals(scan.books, planned)
 
   claim never panics
   claim terminates
 
-  labels = @books.map(book => book.call_number())
+  labels = scan.books.map(book => book.call_number())
   moves = if ignore_copy_numbers {
     shelf.plan_ignoring_copy_numbers(labels)
   } else {
     shelf.plan(labels)
   }
 
-  var row = Row.of(@spines()), steps = ""
+  var row = Row.of(spines_of(scan)), steps = ""
   for turn, move in moves {
-    invariant shows(@books, shelf.after_moves(@books.size, moves[..turn]), row.spines)
-    invariant steps == instructions(@books, moves[..turn])
+    invariant shows(scan.books, shelf.after_moves(scan.books.size, moves[..turn]), row.spines)
+    invariant steps == instructions(scan.books, moves[..turn])
 
-    step = @describe(move, row, proof_only(shelf.after_moves(@books.size, moves[..turn])))
+    step = describe(scan, move, row, proof_only(shelf.after_moves(scan.books.size, moves[..turn])))
     steps.add("{turn + 1}. {step}\n")
     row.follow(move)
   }
 
-  var report = @list_unreadable(row, proof_only(finished)) + steps
-  report.add("{@books.size.with_noun("book", "books")}, ")
-  report.add("{@unreadable_count().with_commas()} unreadable, ")
+  var report = list_unreadable(scan, row, proof_only(finished)) + steps
+  report.add("{scan.books.size.with_noun("book", "books")}, ")
+  report.add("{scan.unreadable_count().with_commas()} unreadable, ")
   report.add("{moves.size.with_noun("move", "moves")}.\n")
   report
 }
 
-fn Book.call_number(self) -> CallNumber? {
-  if @reading is :readable(number) { number } else { none }
-}
-
 // A book's spine is the index of the first one that looks like it. An unreadable book is never a
 // landmark, so it keeps its own index, by which it can be found after the moves.
-fn Scan.spines(self) -> List<Int> {
-  claim result.size == @books.size
-  claim every book in 0..@books.size { result[book] == spine_of(@books, book) }
+fn spines_of(scan: Scan) -> List<Int> {
+  claim result.size == scan.books.size
+  claim every book in 0..scan.books.size { result[book] == spine_of(scan.books, book) }
 
   var first = Map<Str, Int>(), spines = List<Int>()
-  for at, book in @books {
-    invariant spines.size == at and every done in 0..at { spines[done] == spine_of(@books, done) }
-    invariant every label, spine in first { first_with(@books, label) == spine }
+  for at, book in scan.books {
+    invariant spines.size == at
+      and every done in 0..at { spines[done] == spine_of(scan.books, done) }
+    invariant every label, spine in first { first_with(scan.books, label) == spine }
     invariant every done in 0..at {
-      if is_readable(@books, done) { first.has(@books[done].label) }
+      if is_readable(scan.books, done) { first.has(scan.books[done].label) }
     }
 
     spines.push(if book.reading is :readable(_) { first.get_or_insert(book.label, at) } else { at })
@@ -163,63 +71,63 @@ fn Scan.spines(self) -> List<Int> {
 }
 
 // `row` is the shelf once all the moves are made, and `finished` says which book is which in it.
-fn Scan.list_unreadable(self, row: Row, finished: ProofOnly<List<Int>>) -> Text {
-  proved require shows(@books, finished, row.spines), finished.size == @books.size
+fn list_unreadable(scan: Scan, row: Row, finished: ProofOnly<List<Int>>) -> Text {
+  proved require shows(scan.books, finished, row.spines), finished.size == scan.books.size
   proved require finished.all_distinct(book => book)
-  proved require every book in 0..@books.size { finished.has(book) }
+  proved require every book in 0..scan.books.size { finished.has(book) }
 
-  claim result == complaints(@books, finished, @books.size)
+  claim result == complaints(scan.books, finished, scan.books.size)
 
   nths = row.every_nth()
   positions = row.positions()
   var lines = ""
-  for at, book in @books {
-    invariant lines == complaints(@books, finished, at)
+  for at, book in scan.books {
+    invariant lines == complaints(scan.books, finished, at)
 
     :unreadable(reason) = book.reading else continue
     prove positions[at] == (finished.find(at) else -1)
     lines.add("Can't read \"{book.label}\" at position {at + 1} (line {book.line_number}): ")
-    lines.add("{reason.message}. {@describe_ending(positions[at], row, nths, finished)}\n")
+    lines.add("{reason.message}. {describe_ending(scan, positions[at], row, nths, finished)}\n")
   }
 
   lines
 }
 
-fn Scan.describe_ending(
-  self,
+fn describe_ending(
+  scan: Scan,
   position: Int,
   row: Row,
   nths: [Int],
   finished: ProofOnly<List<Int>>,
 ) -> Text {
-  proved require shows(@books, finished, row.spines), 0 <= position < finished.size
+  proved require shows(scan.books, finished, row.spines), 0 <= position < finished.size
   proved require nths.size == finished.size
   proved require every at, nth in nths { nth == row.spines[..at + 1].count_of(row.spines[at]) }
 
-  claim result == ending(@books, finished, position)
+  claim result == ending(scan.books, finished, position)
 
   if position == 0 { return "It ends up at position 1, at the left end." }
-  neighbor = @books[row.spines[position - 1]]
+  neighbor = scan.books[row.spines[position - 1]]
   if neighbor.reading is :unreadable(_) { return "It ends up at position {position + 1}." }
-  proof landmark_by_spines(@books, finished, row.spines, position - 1)
+  proof landmark_by_spines(scan.books, finished, row.spines, position - 1)
   place = place_after(neighbor.label, nths[position - 1], row.copies(position - 1))
   "It ends up at position {position + 1}, {place}."
 }
 
 // `row` is the shelf before the move, and `standing` says which book is which in it.
-fn Scan.describe(self, move: Move, row: Row, standing: ProofOnly<List<Int>>) -> Text {
-  proved require shows(@books, standing, row.spines), is_next(@books, standing, move)
+fn describe(scan: Scan, move: Move, row: Row, standing: ProofOnly<List<Int>>) -> Text {
+  proved require shows(scan.books, standing, row.spines), is_next(scan.books, standing, move)
 
-  claim result == instruction(@books, standing, move)
+  claim result == instruction(scan.books, standing, move)
 
-  "Move {@books[move.book].label} from position {move.from + 1} to {move.to + 1}, "
-    + "{@where_to_put(move, row, standing)}.{@where_to_look(move, row, standing)}"
+  "Move {scan.books[move.book].label} from position {move.from + 1} to {move.to + 1}, "
+    + "{where_to_put(scan, move, row, standing)}.{where_to_look(scan, move, row, standing)}"
 }
 
-fn Scan.where_to_put(self, move: Move, row: Row, standing: ProofOnly<List<Int>>) -> Text {
-  proved require shows(@books, standing, row.spines), is_next(@books, standing, move)
+fn where_to_put(scan: Scan, move: Move, row: Row, standing: ProofOnly<List<Int>>) -> Text {
+  proved require shows(scan.books, standing, row.spines), is_next(scan.books, standing, move)
 
-  claim result == destination(@books, standing, move)
+  claim result == destination(scan.books, standing, move)
 
   neighbor = move.after else return "at the left end"
 
@@ -229,26 +137,26 @@ fn Scan.where_to_put(self, move: Move, row: Row, standing: ProofOnly<List<Int>>)
   is_copy = row.spines[move.from] == row.spines[position]
   nth = row.nth(position) - Int(is_copy and goes_right)
   proof landmark_by_spines(
-    @books,
+    scan.books,
     standing.without(move.from),
     row.spines.without(move.from),
     move.to - 1,
   )
   proof counts_after_taking(row.spines, move.from, position)
-  place_after(@books[neighbor].label, nth, row.copies(position) - Int(is_copy))
+  place_after(scan.books[neighbor].label, nth, row.copies(position) - Int(is_copy))
 }
 
-fn Scan.where_to_look(self, move: Move, row: Row, standing: ProofOnly<List<Int>>) -> Text {
-  proved require shows(@books, standing, row.spines), is_next(@books, standing, move)
+fn where_to_look(scan: Scan, move: Move, row: Row, standing: ProofOnly<List<Int>>) -> Text {
+  proved require shows(scan.books, standing, row.spines), is_next(scan.books, standing, move)
 
-  claim result == directions(@books, standing, move)
+  claim result == directions(scan.books, standing, move)
 
   match move.found {
     :at_left_end => " Find it at the left end."
     :just_after(neighbor) => {
       position = move.from - 1
-      proof landmark_by_spines(@books, standing, row.spines, position)
-      " Find it {place_after(@books[neighbor].label, row.nth(position), row.copies(position))}."
+      proof landmark_by_spines(scan.books, standing, row.spines, position)
+      " Find it {place_after(scan.books[neighbor].label, row.nth(position), row.copies(position))}."
     }
     :after_unreadable => ""
   }

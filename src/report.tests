@@ -1,15 +1,4 @@
-// A line of a scan, and how it's printed. Readable labels sort by `rank`, and the others have 0.
-table Line    | scanned: Str   | printed: Str      | rank: Int {
-  empty       | ""             | ""                | 0
-  spaces      | " \t"          | ""                | 0
-  smudged     | " QA9  .B?"    | "QA9 .B?"         | 0
-  two_labels  | "QA9\u{c}QA76" | "QA9\u{fffd}QA76" | 0
-  first       | "QA9"          | "QA9"             | 1
-  second      | "QA76\t.B35 "  | "QA76 .B35"       | 2
-  second_copy | "QA76.B350"    | "QA76.B350"       | 2
-  third       | "QA76 .B4\r"   | "QA76 .B4"        | 3
-  fourth      | "QA100"        | "QA100"           | 4
-}
+import ./sample_lines { Line }
 
 // Returns the number that comes just after `words`.
 fn number_after(line: Str, words: Str) -> Int {
@@ -46,7 +35,7 @@ fn rest_of(sentence: Str, start: Str) -> Text {
 test "a librarian who has only the report finds each book, and sorts the shelf" (
   lines: List<Line>,
 ) {
-  report = Scan.of(lines.map(line => "{line.scanned}\n").join("")).report()
+  report = text(Scan.of(lines.map(line => "{line.scanned}\n").join("")))
   printed = report.lines()
 
   var books = List<Line>(), unreadable = 0
@@ -93,41 +82,9 @@ test "a librarian who has only the report finds each book, and sorts the shelf" 
     == "{books.size.with_noun("book")}, {unreadable.with_commas()} unreadable, {moves.size.with_noun("move")}."
 }
 
-table Ending | text: Str {
-  lf         | "\n"
-  cr_lf      | "\r\n"
-  cr         | "\r"
-}
-
-// A line of a scan with any bytes after its label, apart from those that would end it.
-data DamagedLine { line: Line, damage: List<u8>?, ending: Ending }
-
-fn DamagedLine.ended_by(self, ending: Ending) -> List<u8> {
-  content = concat([@line.scanned, @damage else []]).filter(byte => byte is not '\n' | '\r')
-  concat([content, ending.text])
-}
-
-test "a scan is the same however its lines end" (lines: List<DamagedLine>) {
-  expected = Scan.of(lines.flat_map(line => line.ended_by(:lf)))
-  for ending in Ending.all {
-    expect Scan.of(lines.flat_map(line => line.ended_by(ending))) == expected
-  }
-
-  var mixed = List<u8>()
-  for line in lines {
-    written = line.ended_by(line.ending)
-
-    // An empty line can't end in LF just after a CR, since the two would be one ending.
-    if mixed.ends_with("\r") and written == "\n" { mixed.push('\r') }
-    mixed.extend(written)
-  }
-
-  expect Scan.of(mixed) == expected
-}
-
 // Returns the label as the report quotes it, from a scan whose only book has an unreadable one.
 fn quoted_in_report(label: Str) -> Text {
-  report = Scan.of("\n{label}\n").report()
+  report = text(Scan.of("\n{label}\n"))
   (quoted, _) = report.trim_prefix("Can't read \"").cut_text("\" at position 1 (line 2): ")
   quoted
 }
@@ -147,5 +104,5 @@ test "each character of a refused label is shown, as itself if it's visible ASCI
 
 test "any bytes get a report, with no panic" (lines: List<List<u8>>) {
   scan = Scan.of(lines.join("\n"))
-  expect scan.report().count("Can't read \"") >= scan.unreadable_count()
+  expect text(scan).count("Can't read \"") >= scan.unreadable_count()
 }

@@ -1,5 +1,5 @@
 // Why making every line ending an LF, and then calling `Str.lines`, gives the lines of `lines_of`.
-part of report
+part of line_endings
 
 spec fn with_lf(text: [u8]) -> [u8] { text.replace("\r\n", "\n").replace("\r", "\n") }
 

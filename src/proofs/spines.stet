@@ -4,9 +4,9 @@ part of report
 spec fn spine_of(books: [Book], book: Int) -> Int {
   opaque
 
-  claim result == book or look_alike(books, book, result)
+  claim result == book or report_spec.look_alike(books, book, result)
 
-  if not is_readable(books, book) { return book }
+  if not report_spec.is_readable(books, book) { return book }
   first_with(books, books[book].label) else book
 }
 
@@ -24,15 +24,17 @@ spec fn shows(books: [Book], standing: [Int], spines: [Int]) -> Bool {
 // What `shelf.plan` promises of a move, if the books stand like this when its turn comes.
 spec fn is_next(books: [Book], standing: [Int], move: Move) -> Bool {
   shelf.is_accurate(move, standing)
-    and (move.after is not some(book) or is_readable(books, book))
+    and (move.after is not some(book) or report_spec.is_readable(books, book))
     and (move.found is not :just_after(neighbor)
-      or (is_readable(books, neighbor) and standing.get(move.from - 1) == neighbor))
+      or (report_spec.is_readable(books, neighbor) and standing.get(move.from - 1) == neighbor))
 }
 
 proof fn counts_agree(books: [Book], standing: [Int], spines: [Int], book: Int, end: Int) {
-  require shows(books, standing, spines), is_readable(books, book), 0 <= end <= standing.size
+  require shows(books, standing, spines),
+    report_spec.is_readable(books, book),
+    0 <= end <= standing.size
   claim spines[..end].count_of(spine_of(books, book))
-    == standing[..end].count(other => look_alike(books, book, other))
+    == standing[..end].count(other => report_spec.look_alike(books, book, other))
   decreases end
 
   if end > 0 { counts_agree(books, standing, spines, book, end - 1) }
@@ -40,9 +42,9 @@ proof fn counts_agree(books: [Book], standing: [Int], spines: [Int], book: Int, 
 
 proof fn landmark_by_spines(books: [Book], standing: [Int], spines: [Int], position: Int) {
   require shows(books, standing, spines), 0 <= position < standing.size
-  require is_readable(books, standing[position])
+  require report_spec.is_readable(books, standing[position])
 
-  spec named = landmark(books, standing, position)
+  spec named = report_spec.landmark(books, standing, position)
   claim named.label == books[standing[position]].label
   claim named.nth == spines[..position + 1].count_of(spines[position])
   claim named.copies == spines.count_of(spines[position])

@@ -1,9 +1,10 @@
-// Words the moves for a librarian, who counts from 1.
-part proofs/spines
+// Words the report for a librarian, who counts from 1.
+//
+// Each part of it is proved to be what the function of the same name in report_spec.stet gives.
 
 import shelf { Move }
-import ./report_spec
-import ./row { Row }
+import ./report_spec { is_readable }
+import ./row { FinishedRow, Landmark, Row }
 import ./scan { Book, Scan }
 
 // Lists the unreadable labels first, each with its position before the moves and after them.
@@ -25,148 +26,117 @@ pub fn text(scan: Scan, ignore_copy_numbers: Bool = false) -> Text {
   claim never panics
   claim terminates
 
-  labels = scan.books.map(book => book.call_number())
+  call_numbers = scan.books.map(book => book.call_number())
   moves = if ignore_copy_numbers {
-    shelf.plan_ignoring_copy_numbers(labels)
+    shelf.plan_ignoring_copy_numbers(call_numbers)
   } else {
-    shelf.plan(labels)
+    shelf.plan(call_numbers)
   }
 
-  var row = Row.of(spines_of(scan)), steps = ""
-  for turn, move in moves {
-    invariant shows(scan.books, shelf.after_moves(scan.books.size, moves[..turn]), row.spines)
-    invariant steps == report_spec.instructions(scan.books, moves[..turn])
-
-    step =
-      instruction(scan, move, row, proof_only(shelf.after_moves(scan.books.size, moves[..turn])))
-    steps.add("{turn + 1}. {step}\n")
-    row.follow(move)
-  }
-
-  var report = complaints(scan, row, proof_only(finished)) + steps
-  report.add("{scan.books.size.with_noun("book", "books")}, ")
-  report.add("{scan.unreadable_count().with_commas()} unreadable, ")
-  report.add("{moves.size.with_noun("move", "moves")}.\n")
-  report
+  var row = Row.of(scan.books)
+  steps = instructions(edit row, moves)
+  complaints(FinishedRow.of(row)) + steps + totals(scan, moves)
 }
 
-// A book's spine is the index of the first one that looks like it. An unreadable book is never a
-// landmark, so it keeps its own index, by which it can be found after the moves.
-fn spines_of(scan: Scan) -> List<Int> {
-  claim result.size == scan.books.size
-  claim every book in 0..scan.books.size { result[book] == spine_of(scan.books, book) }
+fn complaints(finished: FinishedRow) -> Text {
+  proved require finished.row.standing.all_distinct(book => book)
+  proved require every book in 0..finished.row.books.size { finished.row.standing.has(book) }
 
-  var first = Map<Str, Int>(), spines = List<Int>()
-  for at, book in scan.books {
-    invariant spines.size == at
-      and every done in 0..at { spines[done] == spine_of(scan.books, done) }
-    invariant every label, spine in first { first_with(scan.books, label) == spine }
-    invariant every done in 0..at {
-      if report_spec.is_readable(scan.books, done) { first.has(scan.books[done].label) }
-    }
+  spec books = finished.row.books
+  claim result == report_spec.complaints(books, finished.row.standing, books.size)
 
-    spines.push(if book.reading is :readable(_) { first.get_or_insert(book.label, at) } else { at })
-  }
-
-  spines
-}
-
-// `row` is the shelf once all the moves are made, and `finished` says which book is which in it.
-fn complaints(scan: Scan, row: Row, finished: ProofOnly<List<Int>>) -> Text {
-  proved require shows(scan.books, finished, row.spines), finished.size == scan.books.size
-  proved require finished.all_distinct(book => book)
-  proved require every book in 0..scan.books.size { finished.has(book) }
-
-  claim result == report_spec.complaints(scan.books, finished, scan.books.size)
-
-  nths = row.every_nth()
-  positions = row.positions()
   var lines = ""
-  for at, book in scan.books {
-    invariant lines == report_spec.complaints(scan.books, finished, at)
+  for at, book in finished.row.books {
+    invariant lines == report_spec.complaints(books, finished.row.standing, at)
 
     :unreadable(reason) = book.reading else continue
-    prove positions[at] == (finished.find(at) else -1)
     lines.add("Can't read \"{book.label}\" at position {at + 1} (line {book.line_number}): ")
-    lines.add("{reason.message}. {ending(scan, positions[at], row, nths, finished)}\n")
+    lines.add("{reason.message}. {ending(finished, finished.position_of_unreadable(at))}\n")
   }
 
   lines
 }
 
-fn ending(
-  scan: Scan,
-  position: Int,
-  row: Row,
-  nths: [Int],
-  finished: ProofOnly<List<Int>>,
-) -> Text {
-  proved require shows(scan.books, finished, row.spines), 0 <= position < finished.size
-  proved require nths.size == finished.size
-  proved require every at, nth in nths { nth == row.spines[..at + 1].count_of(row.spines[at]) }
+fn ending(finished: FinishedRow, position: Int) -> Text {
+  proved require 0 <= position < finished.row.books.size
 
-  claim result == report_spec.ending(scan.books, finished, position)
+  claim result == report_spec.ending(finished.row.books, finished.row.standing, position)
 
   if position == 0 { return "It ends up at position 1, at the left end." }
-  neighbor = scan.books[row.spines[position - 1]]
-  if neighbor.reading is :unreadable(_) { return "It ends up at position {position + 1}." }
-  proof landmark_by_spines(scan.books, finished, row.spines, position - 1)
-  place = just_after(neighbor.label, nths[position - 1], row.copies(position - 1))
-  "It ends up at position {position + 1}, {place}."
+  neighbor = finished.landmark(position - 1) else return "It ends up at position {position + 1}."
+  "It ends up at position {position + 1}, {just_after(neighbor)}."
 }
 
-// `row` is the shelf before the move, and `standing` says which book is which in it.
-fn instruction(scan: Scan, move: Move, row: Row, standing: ProofOnly<List<Int>>) -> Text {
-  proved require shows(scan.books, standing, row.spines), is_next(scan.books, standing, move)
+// Leaves `row` as it stands once all the moves are made.
+fn instructions(edit row: Row, moves: [Move]) -> Text {
+  proved require row.standing == range_list(0, row.books.size)
+  proved require every turn, move in moves {
+    is_next(row.books, shelf.after_moves(row.books.size, moves[..turn]), move)
+  }
 
-  claim result == report_spec.instruction(scan.books, standing, move)
+  spec books = old row.books
+  claim result == report_spec.instructions(books, moves)
+  claim row.books == books and row.standing == shelf.after_moves(books.size, moves)
 
-  "Move {scan.books[move.book].label} from position {move.from + 1} to {move.to + 1}, "
-    + "{destination(scan, move, row, standing)}.{directions(scan, move, row, standing)}"
+  var lines = ""
+  for turn, move in moves {
+    invariant row.books == books and row.standing == shelf.after_moves(books.size, moves[..turn])
+    invariant lines == report_spec.instructions(books, moves[..turn])
+
+    lines.add("{turn + 1}. {instruction(row, move)}\n")
+    row.follow(move)
+  }
+
+  lines
 }
 
-fn destination(scan: Scan, move: Move, row: Row, standing: ProofOnly<List<Int>>) -> Text {
-  proved require shows(scan.books, standing, row.spines), is_next(scan.books, standing, move)
+// `row` is the shelf before the move.
+fn instruction(row: Row, move: Move) -> Text {
+  proved require is_next(row.books, row.standing, move)
 
-  claim result == report_spec.destination(scan.books, standing, move)
+  claim result == report_spec.instruction(row.books, row.standing, move)
 
-  neighbor = move.after else return "at the left end"
-
-  // The row still has the book that will be in the librarian's hand, and that one isn't counted.
-  goes_right = move.to > move.from
-  position = if goes_right { move.to } else { move.to - 1 }
-  is_copy = row.spines[move.from] == row.spines[position]
-  nth = row.nth(position) - Int(is_copy and goes_right)
-  proof landmark_by_spines(
-    scan.books,
-    standing.without(move.from),
-    row.spines.without(move.from),
-    move.to - 1,
-  )
-  proof counts_after_taking(row.spines, move.from, position)
-  just_after(scan.books[neighbor].label, nth, row.copies(position) - Int(is_copy))
+  "Move {row.books[move.book].label} from position {move.from + 1} to {move.to + 1}, "
+    + "{destination(row, move)}.{directions(row, move)}"
 }
 
-fn directions(scan: Scan, move: Move, row: Row, standing: ProofOnly<List<Int>>) -> Text {
-  proved require shows(scan.books, standing, row.spines), is_next(scan.books, standing, move)
+fn destination(row: Row, move: Move) -> Text {
+  proved require is_next(row.books, row.standing, move)
 
-  claim result == report_spec.directions(scan.books, standing, move)
+  claim result == report_spec.destination(row.books, row.standing, move)
+
+  if move.after is none { "at the left end" } else { just_after(row.landing(move)) }
+}
+
+fn directions(row: Row, move: Move) -> Text {
+  proved require is_next(row.books, row.standing, move)
+
+  claim result == report_spec.directions(row.books, row.standing, move)
 
   match move.found {
     :at_left_end => " Find it at the left end."
-    :just_after(neighbor) => {
-      position = move.from - 1
-      proof landmark_by_spines(scan.books, standing, row.spines, position)
-      " Find it {just_after(scan.books[neighbor].label, row.nth(position), row.copies(position))}."
-    }
+    :just_after(_) => " Find it {just_after(row.landmark(move.from - 1))}."
     :after_unreadable => ""
   }
 }
 
-fn just_after(label: Str, nth: Int, copies: Int) -> Text {
-  if copies > 1 {
-    "just after {label} ({nth} of {copies} from the left)"
-  } else {
-    "just after {label}"
-  }
+fn just_after(landmark: Landmark) -> Text {
+  if landmark.total <= 1 { return "just after {landmark.label}" }
+  "just after {landmark.label} ({landmark.nth} of {landmark.total} from the left)"
+}
+
+fn totals(scan: Scan, moves: [Move]) -> Text {
+  claim result == report_spec.totals(scan.books, moves)
+
+  "{scan.books.size.with_noun("book", "books")}, "
+    + "{scan.unreadable_count().with_commas()} unreadable, "
+    + "{moves.size.with_noun("move", "moves")}.\n"
+}
+
+// What `shelf.plan` promises of a move, if the books stand like this when its turn comes.
+spec fn is_next(books: [Book], standing: [Int], move: Move) -> Bool {
+  shelf.is_accurate(move, standing)
+    and (move.after is not some(book) or is_readable(books, book))
+    and (move.found is not :just_after(neighbor)
+      or (is_readable(books, neighbor) and standing.get(move.from - 1) == neighbor))
 }

@@ -1,6 +1,5 @@
 // What the report has to say, for claims. Nothing here is built, and it shares nothing with the
-// code that words the report. Each function in report.stet answers to the one here of the same
-// name.
+// code in report.stet, where each part of the report is worded by a function of the same name.
 
 import shelf { Move }
 import shelf/call_number { CallNumber }
@@ -70,18 +69,18 @@ pub spec fn directions(books: [Book], standing: [Int], move: Move) -> [u8] {
 
 // The only way that the report names the book at a position.
 pub spec fn just_after(books: [Book], standing: [Int], position: Int) -> [u8] {
-  Landmark { label, nth, copies } = landmark(books, standing, position)
-  "just after " + label + if copies > 1 { " ({nth} of {copies} from the left)" } else { "" }
+  Landmark { label, nth, total } = landmark(books, standing, position)
+  "just after " + label + if total > 1 { " ({nth} of {total} from the left)" } else { "" }
 }
 
-pub spec data Landmark { label: [u8], nth: Int, copies: Int }
+pub spec data Landmark { label: [u8], nth: Int, total: Int }
 
 pub spec fn landmark(books: [Book], standing: [Int], position: Int) -> Landmark {
-  book = standing.get(position) else return Landmark { label: [], nth: 0, copies: 0 }
+  book = standing.get(position) else return Landmark { label: [], nth: 0, total: 0 }
   Landmark {
     label: printed_label(books, book),
     nth: standing[..position + 1].count(other => look_alike(books, book, other)),
-    copies: standing.count(other => look_alike(books, book, other)),
+    total: standing.count(other => look_alike(books, book, other)),
   }
 }
 
@@ -92,14 +91,14 @@ pub spec fn look_alike(books: [Book], a: Int, b: Int) -> Bool {
 }
 
 // However the books stand, no landmark fits two places. If two have the same label, both say which
-// copy they mean, and it isn't the same one.
+// one they mean, and it isn't the same.
 pub proof fn landmark_fits_one_place(books: [Book], standing: [Int], left: Int, right: Int) {
   require 0 <= left < right < standing.size
   require is_readable(books, standing[left]), is_readable(books, standing[right])
 
   spec a = landmark(books, standing, left)
   spec b = landmark(books, standing, right)
-  claim a.label != b.label or (1 <= a.nth < b.nth <= b.copies and a.copies == b.copies)
+  claim a.label != b.label or (1 <= a.nth < b.nth <= b.total and a.total == b.total)
 }
 
 // `plan` only names books that are on the shelf.

@@ -33,16 +33,25 @@ type Cutter { letter: Char, fraction: Fraction, work_letters: Text }
 
 Cutter is Ordered
 
-// The kinds of mark, in their shelving order.
-table Kind   | word: Str {
-  volume     | "v"
-  number     | "no"
-  part       | "pt"
-  supplement | "suppl"
+// The kinds of mark, in their shelving order. Either word is read, and the first is printed.
+// `if_unnumbered` is why a mark with no number is refused, if it is.
+table Kind   | word: Str | other_word: Str? | if_unnumbered: Unreadable? {
+  volume     | "v"       | "vol"            | :bad_volume
+  number     | "no"      | none             | :bad_mark
+  part       | "pt"      | none             | :bad_mark
+  supplement | "suppl"   | none             | none
+}
+
+fn Kind.of(word: Str) -> Kind? {
+  for kind in Kind.all {
+    if kind.word == word or kind.other_word == word { return kind }
+  }
+
+  none
 }
 
 // A variant can't be compared with `<`, so a mark holds its kind's position in `Kind.all`.
-type KindIndex = Int where 0 <= it < 4
+type KindIndex = Int where 0 <= it < Kind.all.size
 
 // `range_end` is compared before `letter`, so the order is "v.4", "v.4A" and then "v.4-6".
 type Mark {
@@ -241,7 +250,7 @@ fn read_marks(edit scanner: Scanner) -> List<Mark> {
 
   var marks = List<Mark>()
   spec var done: [spelling.Mark] = []
-  while kind_of(next_abbreviation(scanner)) is some(kind) {
+  while Kind.of(next_abbreviation(scanner)) is some(kind) {
     invariant written == done + first_marks(scanner.rest)
     invariant after_marks(scanner.rest) == after_marks(old scanner.rest)
     invariant spelling.are_marks(done) and means_marks(done, marks)
@@ -256,14 +265,6 @@ fn read_marks(edit scanner: Scanner) -> List<Mark> {
   marks
 }
 
-table kind_of(word: Str) -> Kind? {
-  "v" or "vol" => :volume
-  "no"         => :number
-  "pt"         => :part
-  "suppl"      => :supplement
-  else         => none
-}
-
 fn read_mark(edit scanner: Scanner, kind: Kind) -> Mark {
   proved require has_mark(scanner.rest), Int(kind) == spelling.kind(first_mark(scanner.rest))
   spec mark = first_mark(old scanner.rest)
@@ -274,11 +275,8 @@ fn read_mark(edit scanner: Scanner, kind: Kind) -> Mark {
 
   _ = read_abbreviation(edit scanner)
   if next_part(scanner) is not some('0'..='9') {
-    match kind {
-      :volume => fail Unreadable.bad_volume
-      :number | :part => fail Unreadable.bad_mark
-      :supplement => return Mark { kind: Int(kind) }
-    }
+    if kind.if_unnumbered is some(reason) { fail reason }
+    return Mark { kind: Int(kind) }
   }
 
   number = whole_number_of(read_run(edit scanner, digits))

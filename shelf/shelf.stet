@@ -2,9 +2,10 @@
 //
 // A shelf is given as its labels from left to right, with none for a label that can't be read. A
 // book is known by its index in that list, and a position is an index in the shelf as it stands.
+// shelf_spec.stet has the terms that the claims here use.
 pub module
 
-part proofs/shelf
+part shelf_spec, proofs/shelf
 
 import ./call_number { CallNumber }
 import ./rising
@@ -12,6 +13,10 @@ import ./rising
 // Take `book` out from position `from`, close the gap, and put it back so that it's at position
 // `to`. That's just to the right of the book `after`, or at the left end if `after` is none.
 pub data Move { book: Int, from: Int, to: Int, after: Int?, found: Whereabouts }
+
+// Where a book stands when its move's turn comes. The book on its left isn't named if that one's
+// label is unreadable, since such a book is never a landmark.
+pub type Whereabouts = at_left_end | just_after(Int) | after_unreadable
 
 // Makes this move in a list that has a number for each book on the shelf, from left to right. Only
 // the books that it passes are shifted, which is quicker than removing it and inserting it again.
@@ -26,10 +31,6 @@ pub fn Move.make(self, edit books: [Int]) {
   for at in reverse @to..@from { books[at + 1] = books[at] }
   books[@to] = book
 }
-
-// Where a book stands when its move's turn comes. The book on its left isn't named if that one's
-// label is unreadable, since such a book is never a landmark.
-pub type Whereabouts = at_left_end | just_after(Int) | after_unreadable
 
 // Returns the moves in the order to make them. Books with unreadable labels are never moved, but
 // they're still on the shelf, so positions count them.
@@ -93,79 +94,6 @@ pub fn plan_ignoring_copy_numbers(labels: [CallNumber?]) -> List<Move> {
   claim terminates
 
   plan(labels.map(label => label?.without_copy_number()))
-}
-
-// The books from left to right, once the moves are made. An impossible move does nothing.
-pub spec fn after_moves(size: Int, moves: [Move]) -> [Int] {
-  // No book is lost or doubled.
-  claim is_permutation(result, range_list(0, size))
-  claim result.all_distinct(book => book)
-  claim every book in 0..size { result.has(book) }
-
-  last = moves.last() else return range_list(0, size)
-  books = after_moves(size, moves[..moves.size - 1])
-  if not (0 <= last.from < books.size and 0 <= last.to < books.size) { return books }
-  others = books.without(last.from)
-  others[..last.to] + [books[last.from]] + others[last.to..]
-}
-
-// No readable label is to the left of one that goes before it.
-pub spec fn is_sorted(labels: [CallNumber?], books: [Int]) -> Bool {
-  every right in 0..books.size {
-    every left in 0..right { may_precede(labels, books[left], books[right]) }
-  }
-}
-
-pub spec fn may_precede(labels: [CallNumber?], left: Int, right: Int) -> Bool {
-  if is_readable(labels, left)
-      and is_readable(labels, right)
-      and labels[left] is some(a)
-      and labels[right] is some(b) {
-    a <= b
-  } else {
-    true
-  }
-}
-
-pub spec fn keeps_order_of_copies(labels: [CallNumber?], books: [Int]) -> Bool {
-  every right in 0..books.size {
-    every left in 0..right {
-      if is_readable(labels, books[left])
-          and is_readable(labels, books[right])
-          and labels[books[left]] == labels[books[right]] {
-        books[left] < books[right]
-      }
-    }
-  }
-}
-
-pub spec fn is_readable(labels: [CallNumber?], book: Int) -> Bool {
-  0 <= book < labels.size and labels[book] is not none
-}
-
-pub spec fn is_accurate(move: Move, books: [Int]) -> Bool {
-  0 <= move.from < books.size
-    and 0 <= move.to < books.size
-    and move.book == books[move.from]
-    and move.after == books.without(move.from).get(move.to - 1)
-}
-
-// A librarian who looks where `move.found` says comes to the move's book. It only leaves the book
-// on the left unnamed if there is one, and its label can't be read.
-pub spec fn is_found_there(labels: [CallNumber?], move: Move, books: [Int]) -> Bool {
-  match move.found {
-    :at_left_end => books.first() == move.book
-    :just_after(neighbor) =>
-      books.has(neighbor) and books.get(place(books, neighbor) + 1) == move.book
-    :after_unreadable =>
-      books.get(place(books, move.book) - 1) is some(neighbor) and not is_readable(labels, neighbor)
-  }
-}
-
-pub spec fn names_only_readable_books(labels: [CallNumber?], move: Move) -> Bool {
-  is_readable(labels, move.book)
-    and (move.after is not some(book) or is_readable(labels, book))
-    and (move.found is not :just_after(neighbor) or is_readable(labels, neighbor))
 }
 
 // Returns the books with readable labels, sorted. Copies keep the order that they have, so that

@@ -27,8 +27,6 @@ spec fn is_settled(order: [Int], stays: [Bool], done: Int, books: [Int]) -> Bool
   }
 }
 
-spec fn place(books: [Int], book: Int) -> Int { books.find(book) else -1 }
-
 // Putting the next book just after the one before it settles that book, and unsettles no other.
 proof fn move_settles(
   order: [Int],

@@ -113,14 +113,18 @@ fn shelving_order(labels: [CallNumber?]) -> List<Int> {
 
   proof entries_are_ordered(readable)
   readable.sort()
+
+  // The claim needs a strict order, and a sort allows ties. But each book still has just one entry.
   prove every j in 0..readable.size {
     every i in 0..j { readable[i].1 != readable[j].1 }
   }
 
+  // Any two entries are in order, and not just those that are next to each other.
   prove every j in 0..readable.size {
     every i in 0..j { readable[i] <= readable[j] }
   }
 
+  // So they rise strictly. This says so by label and then by book, as `is_shelving_order` does.
   prove every j in 0..readable.size {
     every i in 0..j {
       readable[i].0 < readable[j].0

@@ -13,25 +13,46 @@ proof fn split_undoes_text(parts: Spelling) {
   require spelling.is_valid(parts)
   claim split(spelling.text(parts)) == parts
 
-  copy_number_on = spelling.copy_number_text(parts.copy_number) + parts.last_gap
+  gap_starts_nothing(parts.last_gap)
+  parts_read_back(parts, [])
+}
+
+// Follows `split` along a label's parts, when `more` has been added to its text. With nothing
+// added, it finds the same parts. Otherwise they're the same as far as the first that's new or has
+// grown, and that one makes the label go later, unless all of `more` is left over.
+proof fn parts_read_back(parts: Spelling, more: [u8]) {
+  require spelling.is_each_part_valid(parts), ends_number(parts.last_gap + more)
+  require spelling.are_cutters_set_off(parts.cutters, spelling.text_after_cutters(parts) + more)
+  require spelling.is_set_off(
+    parts.year?.work_letters else [],
+    spelling.text_after_year(parts) + more,
+  )
+
+  spec rest = parts.last_gap + more
+  spec found = split(spelling.text(parts) + more)
+  claim if starts_no_part(rest) { found == Spelling { ..parts, last_gap: rest } }
+  claim found.last_gap == rest or spelling.compare(parts, found) < 0
+
+  copy_number_on = spelling.copy_number_text(parts.copy_number) + rest
   marks_on = spelling.marks_text(parts.marks) + copy_number_on
   year_on = spelling.year_text(parts.year) + marks_on
   cutters_on = spelling.cutters_text(parts.cutters) + year_on
-  prove marks_on == spelling.text_after_year(parts)
-  prove year_on == spelling.text_after_cutters(parts)
-  prove spelling.text(parts) == class_text(parts) + cutters_on
+  prove marks_on == spelling.text_after_year(parts) + more
+  prove year_on == spelling.text_after_cutters(parts) + more
+  prove spelling.text(parts) + more == class_text(parts) + cutters_on
 
-  gap_starts_nothing(parts.last_gap)
   if parts.copy_number is some(part) {
-    copy_number_reads_back(part, parts.last_gap)
+    copy_number_reads_back(part, rest)
   } else {
-    prove copy_number_on == parts.last_gap
+    prove copy_number_on == rest
   }
 
   marks_read_back(parts.marks, copy_number_on)
   if parts.year is some(year) { year_reads_back(year, marks_on) } else { prove year_on == marks_on }
   cutters_read_back(parts.cutters, year_on)
   class_reads_back(parts, cutters_on)
+  cutters_equal_themselves(parts.cutters)
+  marks_equal_themselves(parts.marks)
 }
 
 spec fn class_text(parts: Spelling) -> [u8] {
@@ -91,9 +112,14 @@ spec fn is_past_year(text: [u8]) -> Bool {
   ends_part(text) and first_suffix(text) is :plain and not has_cutter(text) and not has_number(text)
 }
 
+// True if this text adds nothing to any part that's before it, and starts no other.
+spec fn starts_no_part(text: [u8]) -> Bool {
+  is_past_year(text) and not has_mark(text) and not has_copy_number(text)
+}
+
 proof fn gap_starts_nothing(gap: [u8]) {
   require spelling.is_gap(gap)
-  claim is_past_year(gap) and not has_mark(gap) and not has_copy_number(gap)
+  claim starts_no_part(gap)
 }
 
 proof fn abbreviation_reads_back(name: spelling.Abbreviation, rest: [u8]) {

@@ -46,6 +46,20 @@ proof fn marks_compare_as_written(
   }
 }
 
+proof fn cutters_equal_themselves(cutters: [spelling.Cutter]) {
+  claim spelling.compare_cutters(cutters, cutters) == 0
+  decreases cutters.size
+
+  if cutters.size > 0 { cutters_equal_themselves(cutters[1..]) }
+}
+
+proof fn marks_equal_themselves(marks: [spelling.Mark]) {
+  claim spelling.compare_marks(marks, marks) == 0
+  decreases marks.size
+
+  if marks.size > 0 { marks_equal_themselves(marks[1..]) }
+}
+
 spec fn significant(written: [u8]) -> [u8] { written.trim_end_chars("0") }
 
 // Without their trailing zeros, fractions compare as text just as they do as numbers.

@@ -182,7 +182,7 @@ fn read_cutters(edit scanner: Scanner) -> List<Cutter> {
     invariant written == done + first_cutters(scanner.rest)
     invariant after_cutters(scanner.rest) == after_cutters(old scanner.rest)
     invariant every cutter in done { spelling.is_cutter(cutter) }
-    invariant means_cutters(done, cutters)  // This ties what's read to what's written.
+    invariant means_cutters(done, cutters)
 
     spec done = done + [first_cutter(scanner.rest)]
     cutters.push(read_cutter(edit scanner))

@@ -70,12 +70,12 @@ proof fn fractions_compare_as_text(a: [u8], b: [u8]) {
   decreases a.size
 
   zero_is_empty(a)
-  zero_is_empty(b)  // This settles the case where `b` has no digits, as the last does for `a`.
+  zero_is_empty(b)
   if a.size > 0 and b.size > 0 {
     fractions_compare_as_text(a[1..], b[1..])
     first_digits_decide(a, b)
     significant_by_first(a)
-    significant_by_first(b)  // Both texts have to be split as their values were.
+    significant_by_first(b)
   }
 }
 

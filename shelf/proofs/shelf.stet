@@ -45,37 +45,28 @@ proof fn move_settles(
   require books == before.without(from)[..to] + [before[from]] + before.without(from)[to..]
   claim is_settled(order, stays, rank + 1, books)
 
-  others = before.without(from)
-  prove every book in order {
-    if book != order[rank] {
+  move_shifts_others(before, from, to)
+}
+
+// Taking a book out shifts those on its right to the left, and putting it back shifts those on the
+// right of its new position the other way. So none of them passes another.
+proof fn move_shifts_others(books: [Int], from: Int, to: Int) {
+  require 0 <= from < books.size, 0 <= to < books.size
+
+  spec others = books.without(from)
+  spec moved = others[..to] + [books[from]] + others[to..]
+  claim every book in books {
+    if book != books[from] {
       others.has(book)
-        and place(others, book)
-          == place(before, book) - (if place(before, book) > from { 1 } else { 0 })
+        and place(others, book) == place(books, book) - Int(place(books, book) > from)
     }
   }
 
-  prove every book in order {
-    if book != order[rank] {
-      place(books, book) == place(others, book) + (if place(others, book) >= to { 1 } else { 0 })
+  claim every book in books {
+    if book != books[from] {
+      place(moved, book) == place(others, book) + Int(place(others, book) >= to)
     }
   }
-}
-
-proof fn place_after_removing(books: [Int], from: Int, book: Int) {
-  require 0 <= from < books.size, books.has(book), book != books[from]
-  claim books.without(from).has(book)
-  claim place(books.without(from), book)
-    == place(books, book) - (if place(books, book) > from { 1 } else { 0 })
-}
-
-proof fn place_after_inserting(books: [Int], to: Int, added: Int, book: Int) {
-  require 0 <= to <= books.size, not books.has(added), book == added or books.has(book)
-  claim place(books[..to] + [added] + books[to..], book)
-    == if book == added {
-      to
-    } else {
-      place(books, book) + (if place(books, book) >= to { 1 } else { 0 })
-    }
 }
 
 // The books that `moves` take out, in turn.
@@ -104,15 +95,7 @@ proof fn untouched_books_keep_order(size: Int, moves: [Move], left: Int, right: 
     books = after_moves(size, earlier)
     untouched_books_keep_order(size, earlier, left, right)
     if 0 <= last.from < books.size and 0 <= last.to < books.size {
-      // Taking out a third book and putting it back shifts these two, but not past each other.
-      place_after_removing(books, last.from, left)
-      place_after_removing(books, last.from, right)  // Both may shift.
-
-      // Where the left one stands once the third is back.
-      place_after_inserting(books.without(last.from), last.to, books[last.from], left)
-
-      // The same goes for the other one.
-      place_after_inserting(books.without(last.from), last.to, books[last.from], right)
+      move_shifts_others(books, last.from, last.to)
     }
   }
 }

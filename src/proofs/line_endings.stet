@@ -20,8 +20,9 @@ proof fn lines_drop_byte_order_mark(text: Str) { claim text.lines() == past_mark
 proof fn lf_keeps_byte_order_mark(text: [u8]) {
   claim past_mark(with_lf(text)) == with_lf(past_mark(text))
 
-  if text.size > 0 { with_lf_by_first(text) }       // There's a step for each byte of the mark.
-  if text.size > 1 { with_lf_by_first(text[1..]) }  // This is its second.
+  // The mark has three bytes, and `with_lf` is only known a byte at a time.
+  if text.size > 0 { with_lf_by_first(text) }
+  if text.size > 1 { with_lf_by_first(text[1..]) }
   if text.size > 2 { with_lf_by_first(text[2..]) }
 }
 
@@ -59,7 +60,7 @@ proof fn with_lf_by_first(text: [u8]) {
   claim with_lf(text) == [first] + with_lf(rest)
 
   replace_by_first(text, "\r\n", "\n")
-  replace_by_first(text.replace("\r\n", "\n"), "\r", "\n")  // Once for each `replace`.
+  replace_by_first(text.replace("\r\n", "\n"), "\r", "\n")
 }
 
 proof fn replace_by_first(text: [u8], part: [u8], by: [u8]) {

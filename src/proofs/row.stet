@@ -39,8 +39,8 @@ proof fn landmark_by_leaders(books: [Book], standing: [Int], leaders: [Int], pos
   claim named.nth == leaders[..position + 1].count_of(leaders[position])
   claim named.total == leaders.count_of(leaders[position])
 
-  counts_agree(books, standing, leaders, standing[position], position + 1)   // For `nth`.
-  counts_agree(books, standing, leaders, standing[position], standing.size)  // For `total`.
+  counts_agree(books, standing, leaders, standing[position], position + 1)
+  counts_agree(books, standing, leaders, standing[position], standing.size)
 }
 
 // How the counts for the book at `position` change when the one at `from` is taken out.

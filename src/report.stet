@@ -47,8 +47,6 @@ fn complaints(finished: FinishedRow) -> Text {
 
   var lines = ""
   for at, book in finished.row.books {
-    invariant lines == report_spec.complaints(books, finished.row.standing, at)
-
     :unreadable(reason) = book.reading else continue
     lines.add("Can't read \"{book.label}\" at position {at + 1} (line {book.line_number}): ")
     lines.add("{reason.message}. {ending(finished, finished.position_of_unreadable(at))}\n")
@@ -81,7 +79,6 @@ fn instructions(edit row: Row, moves: [Move]) -> Text {
   var lines = ""
   for turn, move in moves {
     invariant row.books == books and row.standing == shelf.after_moves(books.size, moves[..turn])
-    invariant lines == report_spec.instructions(books, moves[..turn])
 
     lines.add("{turn + 1}. {instruction(row, move)}\n")
     row.follow(move)

@@ -21,9 +21,11 @@ proof fn lf_keeps_byte_order_mark(text: [u8]) {
   claim past_mark(with_lf(text)) == with_lf(past_mark(text))
 
   // The mark has three bytes, and `with_lf` is only known a byte at a time.
-  if text.size > 0 { with_lf_by_first(text) }
-  if text.size > 1 { with_lf_by_first(text[1..]) }
-  if text.size > 2 { with_lf_by_first(text[2..]) }
+  if text.size > 0 {
+    with_lf_by_first(text)
+    if text.size > 1 { with_lf_by_first(text[1..]) }
+    if text.size > 2 { with_lf_by_first(text[2..]) }
+  }
 }
 
 proof fn lf_keeps_lines(text: Str) {
@@ -60,7 +62,6 @@ proof fn with_lf_by_first(text: [u8]) {
   claim with_lf(text) == [first] + with_lf(rest)
 
   replace_by_first(text, "\r\n", "\n")
-  replace_by_first(text.replace("\r\n", "\n"), "\r", "\n")
 }
 
 proof fn replace_by_first(text: [u8], part: [u8], by: [u8]) {

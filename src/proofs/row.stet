@@ -39,6 +39,7 @@ proof fn landmark_by_leaders(books: [Book], standing: [Int], leaders: [Int], pos
   claim named.nth == leaders[..position + 1].count_of(leaders[position])
   claim named.total == leaders.count_of(leaders[position])
 
+  // `nth` counts as far as this book, and `total` counts the whole shelf.
   counts_agree(books, standing, leaders, standing[position], position + 1)
   counts_agree(books, standing, leaders, standing[position], standing.size)
 }

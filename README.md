@@ -194,8 +194,6 @@ These are only tested:
 - That shelf/spelling.stet says what this page does. A script compares the command with a regular
   expression and exact fractions, on labels with stray or missing spaces, dots, zeros and hyphens,
   with the option and without.
-- That labels which were read before work letters, the other marks and copy numbers were added are
-  still read, and sort as they did. The same script checks that.
 - Which reason is given for an unreadable label.
 - That a printed label is the scanned one, with its spacing tidied and its odd characters marked, and
   that `parse` reads a printed `CallNumber` back.

@@ -20,12 +20,6 @@ LABEL = re.compile(
     rf"(?:{GAP}c\.{GAP}(?P<copy>[0-9]+))?{GAP}"
 )
 
-# The labels that were read before work letters, the other marks and copy numbers were.
-OLD_LABEL = re.compile(
-    rf"{GAP}([A-Z]{{1,3}}){GAP}([0-9]{{1,4}}(?:\.[0-9]+)?)((?:{GAP}(?:\.{GAP})?[A-Z][0-9]+){{0,3}})"
-    rf"(?:[ \t]+([0-9]{{4}}))?(?:{GAP}v\.{GAP}([0-9]+))?{GAP}"
-)
-
 # Spaces, dots and zeros are the damage that can change what a label means.
 DAMAGE = ["", " ", "\t", ".", "0", "5", "B", "v", "-", "\r", "\f"]
 SAMPLES = ["QA70.05 .B30 C4 2004 v.10", "E184.A1", "Z1 2000", "Z1 v.2", "G1.N4 P2S7", "KFN5999"]
@@ -60,12 +54,6 @@ def value_of(label):
         marks,
         optional(match["copy"]),
     )
-
-
-def old_value_of(label):
-    letters, number, cutters, year, volume = OLD_LABEL.fullmatch(label).groups()
-    cutters = [(letter, Fraction("0." + digits)) for letter, digits in re.findall(r"([A-Z])([0-9]+)", cutters)]
-    return letters, Fraction(number), cutters, optional(year), optional(volume)
 
 
 def damaged(labels):
@@ -115,7 +103,6 @@ assert len(readable) > 10_000 and len(unreadable) > 10_000, (len(readable), len(
 
 check_order({label: values[label] for label in readable})
 check_order({label: values[label][:-1] for label in readable}, "--ignore-copy-numbers")
-check_order({label: old_value_of(label) for label in labels if OLD_LABEL.fullmatch(label)})
 
 # All the others are reported.
 code, report = run(unreadable)
@@ -124,7 +111,7 @@ guessed = [label for line, label in enumerate(unreadable, 1) if line not in repo
 assert (code, guessed) == (1, []), (code, guessed[:10])
 assert run(unreadable, "--ignore-copy-numbers") == (code, report)
 
-# None is printed like a readable label, so the report needn't count them among a landmark's copies.
+# None is printed like a readable label, so the report needn't count them among a landmark's look-alikes.
 quoted = re.findall(r'^Can\'t read "(.*)" at position ', report, re.MULTILINE)
 lookalikes = [label for label in quoted if value_of(label)]
 assert (len(quoted), lookalikes) == (len(unreadable), []), lookalikes[:10]

@@ -123,8 +123,9 @@ def follow_moves(books, *options):
     return digest.hexdigest()[:16]
 
 
-# Many plans are equally short. The digests are of those that were given before a move said where to
-# find its book, which mustn't change them.
+# Many plans are equally short, and any of them would pass the checks above. The digests guard which
+# one is given: which books move, in what order, and between which positions. They leave out the
+# wording, so a digest only changes if a librarian would be told to make different moves.
 books = [new_book() for _ in range(BOOK_COUNT)]
 digest = follow_moves(books)
 assert digest == "f3c3e4d32cdccaec", digest

@@ -184,33 +184,26 @@ test "a damaged label is either unreadable, or read with nothing added or droppe
   }
 }
 
-const shelving_order: List<Text> = [
-  "P999", "Q9", "Q76", "QA9", "QA76", "QA76 c.0", "QA76 c.2", "QA76 c.10", "QA76 v.0", "QA76 v.2",
-  "QA76 v.2 c.1", "QA76 v.10", "QA76 0000", "QA76 1999", "QA76 1999 v.9", "QA76 1999a",
+// These are sorted by hand, and no two tie.
+const sorted_labels: List<Text> = [
+  "P999", "Q9", "Q76", "QA1", "QA1 c.2", "QA1 v.1", "QA1 v.1 c.2", "QA1 v.1 no.2", "QA1 v.1 pt.1",
+  "QA1 v.1 suppl.", "QA1 v.1A", "QA1 v.1B", "QA1 v.1-2", "QA1 v.1-10", "QA1 v.2", "QA1 no.1",
+  "QA1 pt.1", "QA1 pt.1 v.2", "QA1 suppl.", "QA1 suppl.1", "QA1 1990", "QA1 1990 c.2", "QA1 1990a",
+  "QA1 1990ab", "QA1 1990c", "QA9", "QA76", "QA76 c.0", "QA76 c.2", "QA76 c.10", "QA76 v.0",
+  "QA76 v.2", "QA76 v.2 c.1", "QA76 v.10", "QA76 0000", "QA76 1999", "QA76 1999 v.9", "QA76 1999a",
   "QA76 1999a v.1", "QA76 1999ab", "QA76 1999b", "QA76 2004", "QA76 .A9", "QA76 .B0", "QA76 .B05",
   "QA76 .B3", "QA76 .B35", "QA76 .B35 v.3", "QA76 .B35 2004", "QA76 .B35 2004 v.2", "QA76 .B35 .A1",
   "QA76 .B35x", "QA76 .B35x 1999", "QA76 .B35xa", "QA76 .B35y", "QA76 .B351", "QA76 .B4", "QA76.05",
   "QA76.45", "QA76.5", "QA76.5 .A1", "QA100", "QAA1", "QB1",
 ]
 
-fn expect_strict_order(labels: [Text]) {
-  for i, left in labels {
-    for j, right in labels {
+test "labels compare in shelving order" {
+  for i, left in sorted_labels {
+    for j, right in sorted_labels {
       expect (parse(left) < parse(right)) == (i < j)
       expect (parse(left) == parse(right)) == (i == j)
     }
   }
-}
-
-test "labels compare in shelving order" { expect_strict_order(shelving_order) }
-
-test "copy numbers, marks and work letters compare in shelving order" {
-  endings = [
-    "", "c.2", "v.1", "v.1 c.2", "v.1 no.2", "v.1 pt.1", "v.1 suppl.", "v.1A", "v.1B", "v.1-2",
-    "v.1-10", "v.2", "no.1", "pt.1", "pt.1 v.2", "suppl.", "suppl.1", "1990", "1990 c.2", "1990a",
-    "1990ab", "1990c",
-  ]
-  expect_strict_order(endings.map(ending => "QA1 {ending}".trim_end()))
 }
 
 expect parse("QA076.50 .B350 v.02") == parse("QA76.5.B35 v.2")

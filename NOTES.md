@@ -29,7 +29,5 @@
 - A number above 9,223,372,036,854,775,807 in a mark or a copy number makes a label unreadable.
 - Moves come in the order of their labels, so the book to land after is always in place already.
 - The three totals have thousands commas. No other number that the report works out has them.
-- A line is blank if it has only white space of any kind, such as a no-break space, a form feed or a
-  zero-width space. It isn't a book, and takes no position.
 - A label is printed as it was scanned, but with single spaces, and with U+FFFD in place of invalid
   bytes and of each character that isn't visible ASCII, such as a no-break space or a Cyrillic letter.

@@ -1,46 +1,63 @@
 # Shelf order checker
 
-A library and a command that compare call numbers, and find the fewest books to move to put a
-scanned shelf in order.
+This program helps a librarian put a shelf in order. You scan the call numbers on the spines from left
+to right, and it tells you the fewest books to move, where to find each one and where to put it. It's a
+small command, built on a [library](#the-library) that other Stet programs can use too.
 
-## The command
+## Put a shelf in order
 
-Build it with `stet release -o out/shelf-order`. Give it a file, or standard input, with one label on
-each line, from left to right. A line ends at LF, at CR LF, which is one ending, or at any other CR.
-They may be mixed in one scan, and line numbers count them all.
+Build the command once, in this folder, with `stet release -o out/shelf-order`. Then save a scan with
+one label on each line, and give the command that file, or send it the scan on standard input.
 
-    $ printf 'QA76.5 .B4\nQA9\nQA76.5 .B3?\nQA76.5.B35 2004 v.2\nQA100\nP35\n' | out/shelf-order
-    Can't read "QA76.5 .B3?" at position 3 (line 3): a part is unknown or out of place. It ends up at position 3, just after QA9.
-    1. Move P35 from position 6 to 1, at the left end. Find it just after QA100.
-    2. Move QA76.5 .B4 from position 2 to 5, just after QA76.5.B35 2004 v.2. Find it just after P35.
-    6 books, 1 unreadable, 2 moves.
+```console
+$ printf '%s\n' 'QA76.5 .B4' 'QA9' 'QA76.5 .B3?' 'QA76.5.B35 2004 v.2' 'QA100' 'P35' > out/scan.txt
+$ out/shelf-order out/scan.txt
+Can't read "QA76.5 .B3?" at position 3 (line 3): a part is unknown or out of place. It ends up at position 3, just after QA9.
+1. Move P35 from position 6 to 1, at the left end. Find it just after QA100.
+2. Move QA76.5 .B4 from position 2 to 5, just after QA76.5.B35 2004 v.2. Find it just after P35.
+6 books, 1 unreadable, 2 moves.
+```
 
 Make the moves in order. Positions count from 1, on the shelf as it stands at that move, and the
-second one is where the book ends up. Leave unreadable books on the shelf until you've finished, since
-positions count them too.
+second one is where the book ends up.
+
+A label that can't be read is reported, and its book is left out of the moves. Leave that book on the
+shelf until you've finished, since positions count it too. Its line then tells you where to find it.
+
+Books whose labels tie are copies, and may stand in any order. If you don't mind whether `c.2` stands
+before `c.1`, add `--ignore-copy-numbers`. Labels that differ only in their copy numbers, or in having
+one, then count as copies. They're still printed as they were scanned, and the same ones are unreadable.
+
+## The fine points
+
+### The report
 
 Each move ends by saying where to find its book, once the earlier moves are made: just after the book
 on its left, or at the left end. An unreadable book is never a landmark, so if that's what is on its
 left, the sentence is left off, and you have only the position.
 
 An unreadable book's line gives its position in the scan, and then where it ends up once all the moves
-are made: its position then, and that it's at the left end or just after the book on its left. If that
-book is unreadable too, you have only the position.
+are made. That's its position then, and either the left end or the book on its left. If that book is
+unreadable too, you have only the position.
 
-If several books are printed with the label that follows `just after`, it says which one it means, as
-in `just after QA1 (2 of 3 from the left)`. Count along the whole shelf as it then stands. The book
-that you're moving counts when you go to find it, but not once it's in your hand. Only the printed
+If several books are printed with the label that follows `just after`, the report says which one it
+means, as in `just after QA1 (2 of 3 from the left)`. Count along the whole shelf as it then stands. The
+book that you're moving counts when you go to find it, but not once it's in your hand. Only the printed
 label matters, so `QA76` and `QA076` are always counted apart, as are `QA76 c.1` and `QA76 c.2`.
 
-With `--ignore-copy-numbers`, labels that differ only in their copy numbers, or in having one, are
-copies, and may stand in any order. Labels are still printed as they were scanned, and the same ones
-are unreadable.
+### The scan
 
-It exits with 0 if every label was read, 1 if some weren't, 2 for a bad argument or a scan that can't
-be read, and 3 if the report couldn't be written. If whatever reads its output stops early, as `head`
-does, it exits quietly with 141.
+A line ends at LF, at CR LF, which is one ending, or at any other CR. The endings may be mixed in one
+scan, and line numbers count them all.
 
-## Labels
+A line is blank if it has only white space of any kind, such as a no-break space, a form feed or a
+zero-width space. A blank line isn't reported and takes no position, even if the scanner sent it for a
+book. In that case the report counts one book too few, and its positions to the right of that book are
+one too low.
+
+### Labels
+
+A label has these parts, in this order.
 
 | Part | Example | Order |
 |-|-|-|
@@ -71,18 +88,32 @@ CR in a label that's given to the library.
 A shelf marker such as `SHELF 3`, or a barcode such as `B000123456`, is reported as unreadable. Like
 any unreadable book, it takes a position.
 
-Damage can't be noticed if it leaves a well-formed label. `.B3l`, mistyped for `.B31`, has a work
-letter, and a short marker such as `BAY 3` is read as a book.
+### Slips that it can't notice
 
-Several labels on one line, as from a scanner that sends Tab after each, can look like one label with
-many cutters. The line is reported if that makes more than three. But `E184 .A1 E99 .C5` makes just
-three, so it's still read as one label.
+A slip that leaves a well-formed label is read as it's written, whatever was meant. Nothing is reported,
+and the moves may be wrong for the real books. These are some ways that it can happen.
+
+- A letter stands in for a digit. `QA1O0`, with a capital O, is class `QA1` with the cutter `O0`, and
+  `.B3l`, mistyped for `.B31`, has a work letter.
+- A space is lost, so that `QA76 .B352004` has one long cutter and no year.
+- A volume is written like a cutter, so that `QA76 .B35 V10` has two cutters and no volume.
+- A spine is scanned a row to a line, so that `QA76` and then `B35` count as two books.
+- Several labels share a line, as from a scanner that sends Tab after each. The line is reported if
+  that makes more than three cutters, but `E184 .A1 E99 .C5` makes just three, and counts as one book.
+- A short shelf marker, such as `BAY 3`, counts as a book with that label.
+
+### Exit codes
+
+The command exits with 0 if every label was read, 1 if some weren't, 2 for a bad argument or a scan
+that can't be read, and 3 if the report couldn't be written. If whatever reads its output stops early,
+as `head` does, it exits quietly with 141. `--help` exits with 101 if its text can't be written.
 
 ## The library
 
-It's the package in the folder shelf/, which the command uses too. It does no input or output, so it
-needs no grants. If this project is in a folder named shelf-order, these steps make a new one beside
-it, and add the library. For a project that you already have, the last is enough.
+The library reads and compares call numbers, and plans the moves. It's the package in the folder
+shelf/, which the command uses too. It does no input or output, so it needs no grants. If this project
+is in a folder named shelf-order, these steps make a new one beside it, and add the library. For a
+project that you already have, the last is enough.
 
 ```sh
 stet new catalog tool empty
@@ -136,6 +167,9 @@ minute.
 
 ## What's proved, and what's tested
 
+What's proved holds for every input, and `stet prove` checks it. What's only tested has been tried on
+some inputs, by `stet test --scripts`.
+
 **Labels.** shelf/spelling.stet says, apart from the parser, what a well-formed label is and how two of
 them sort. For any text, it's proved that:
 
@@ -149,10 +183,6 @@ them sort. For any text, it's proved that:
   numbers are ignored. This rule leaves out more digits for its last number, and text that's joined
   straight onto a work letter, as when `1990c` becomes `1990c.2`.
 - `without_copy_number` gives just what's read from the same label with its copy number left off.
-
-That can't catch damage that leaves a well-formed label. Whatever was meant, `QA76 .B352004` has one
-long cutter, `QA76 .B35 V10` has two cutters and no volume, and `E184 .A1 E99 .C5` is one label with
-three cutters.
 
 **Moves.** For any labels that `shelf.plan` is given, it's proved of the moves that it returns that:
 
@@ -189,21 +219,24 @@ copy number counted as copies, and no book is moved because of a copy number.
 The command sets no limit on a scan's size, and can't panic. Parsing, planning and wording the report
 always finish. All of this supposes that memory doesn't run out, and relies on Stet's own libraries.
 
-These are only tested:
+**Only tested.** These things are tested, but aren't proved:
 
 - That shelf/spelling.stet says what this page does. A script compares the command with a regular
   expression and exact fractions, on labels with stray or missing spaces, dots, zeros and hyphens,
   with the option and without.
-- Which reason is given for an unreadable label.
+- That the right reason is given for an unreadable label.
 - That a printed label is the scanned one, with its spacing tidied and its odd characters marked, and
   that `parse` reads a printed `CallNumber` back.
 - That the report's words can be followed. A test follows them on generated scans, and a script on
   shelves of 50,000 books.
-- That an unreadable label is never printed just like a readable one, so it can't be taken for a copy.
-- That the moves are the same from one version to the next. The script with 50,000 books checks their
-  order and positions.
+- That an unreadable label is never printed just like a readable one, so it can't be taken for a
+  landmark.
+- That the same plan is always chosen when several are equally short. The script with 50,000 books
+  checks the order and positions of its moves.
 - That changing a scan's line endings changes none of its books, even beside invalid bytes.
 - That the right file is read, from its first line.
 - That `--ignore-copy-numbers` on the command line sets the option.
-- That another project can add the library. A script follows the steps above, and runs the example.
-- `--help`, and what happens when a scan can't be opened or the output is lost.
+- That the command's example runs as shown, and that another project can add the library. Scripts
+  follow the steps above, and run both examples.
+- That `--help` works, and that the exit code is right for a bad argument, a scan that can't be opened
+  and output that's lost.

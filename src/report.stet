@@ -8,7 +8,8 @@ import ./row { FinishedRow, Landmark, Row }
 import ./scan { Book, Scan }
 
 // Lists the unreadable labels first, each with its position before the moves and after them.
-pub fn text(scan: Scan, ignore_copy_numbers: Bool = false) -> Text {
+// `simd` makes it quicker to copy every book's call number for the planner.
+pub simd fn text(scan: Scan, ignore_copy_numbers: Bool = false) -> Text {
   spec planned = if ignore_copy_numbers {
     shelf.plan_ignoring_copy_numbers(report_spec.call_numbers(scan.books))
   } else {
@@ -80,7 +81,8 @@ fn instructions(edit row: Row, moves: [Move]) -> Text {
   for turn, move in moves {
     invariant row.books == books and row.standing == shelf.after_moves(books.size, moves[..turn])
 
-    lines.add("{turn + 1}. {instruction(row, move)}\n")
+    step = instruction(row, move)
+    lines.add("{turn + 1}. {step}\n")
     row.follow(move)
   }
 
